@@ -1,0 +1,19 @@
+# Notes
+
+## Open questions
+- **What if a copy is still on its way when the buffer pushes a reading out?** No collector has it
+  then, so by the spec's words it's lost, and that's what the program does. Each copy carries the
+  earliest tick at which the buffer could push it out, and a collector refuses it from that tick on.
+  This throws away a few readings that did arrive, and it needs the nodes' clocks to agree. No other
+  rule depends on clocks.
+- **Is one collector's disk "safely stored"?** Here it is, since a crash never destroys a disk.
+
+## Rules that always hold
+1. A meter is never told to forget a reading that is neither on a collector's disk nor declared lost.
+2. A reading that a full buffer pushes out while no collector has it is never counted as delivered,
+   and is reported as lost once the collectors can talk.
+3. No reading is both lost and delivered. Neither verdict is ever taken back, even by a crash.
+4. A delivered reading is the one that the meter took under that number on that lap. A message from
+   before the counter wrapped never fills a gap after it.
+5. Once the faults stop, every reading ends up delivered or lost, and the collectors agree on which.
+6. The same options and seed give the same run.
