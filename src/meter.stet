@@ -1,0 +1,95 @@
+// The rules that a meter follows.
+//
+// All of a meter's state is in memory that survives a crash, and is written before anything is
+// sent. So a restart never reuses a number, and a crash only means that the meter is silent for a
+// while.
+import ./counter { Counter, CounterSize, Position }
+import ./messages { Reading, Report, Request, Tick, Value }
+
+pub type Count = Int where 1 <= it <= 1_000_000_000
+
+pub data Design {
+  counter: Counter,
+  capacity: Count,  // How many readings the buffer holds.
+  interval: Count,  // The fewest ticks from one reading to the next.
+}
+
+pub type Meter {
+  pub readonly design: Design,
+  pub readonly buffer: Deque<Value> = Deque(),
+  pub readonly oldest: Position = 0,  // The position of the buffer's first reading.
+  pub readonly next: Position = 0,  // The position that the next reading will have.
+  pub readonly acknowledged: Position = 0,  // The furthest that an acknowledgment has reached.
+  pub readonly due: Tick? = 0,  // When it may take a reading, or none once it's stopped.
+}
+  claim @buffer.size == @next - @oldest and @buffer.size <= @design.capacity
+  // It forgets a reading only when that's acknowledged, or when a full buffer pushes it out.
+  claim @oldest == max(@acknowledged, @next - @design.capacity)
+
+pub fn Meter.new(design: Design) -> Meter { Meter { design } }
+
+pub fn Meter.is_due(self, now: Tick) -> Bool { @due is some(due) and due <= now }
+
+// Numbers a new reading and keeps it. If the buffer is full, that pushes out the oldest.
+pub fn Meter.take_reading(edit self, value: Value, now: Tick) -> Report {
+  require @is_due(now)
+
+  if @buffer.size == @design.capacity {
+    @buffer.pop_front()
+    @oldest += 1
+  }
+
+  @buffer.push_back(value)
+  @next += 1
+  @due = now + @design.interval
+  @report(@next - 1)
+}
+
+// Takes no more readings, but goes on answering for those that it has.
+pub fn Meter.stop(edit self) { @due = none }
+
+// Says what's in the buffer. This is how collectors learn of gaps, and of readings pushed out.
+pub fn Meter.announce(self) -> Report {
+  :holding(oldest: @design.counter.stamp(@oldest), next: @design.counter.stamp(@next))
+}
+
+pub fn Meter.receive(edit self, request: Request) -> List<Report> {
+  counter = @design.counter
+  match request {
+    :acknowledge(before) => {
+      @forget(counter.position(before))
+      []
+    }
+    :resend(first, before) => @reports(counter.position(first), counter.position(before))
+  }
+}
+
+fn Meter.forget(edit self, before: Position) {
+  // No collector can have settled a reading that hasn't been taken.
+  if before > @next { return }
+  while @oldest < before {
+    @buffer.pop_front()
+    @oldest += 1
+  }
+
+  @acknowledged = max(@acknowledged, before)
+}
+
+// Returns the readings in this range that are still in the buffer.
+fn Meter.reports(self, first: Position, before: Position) -> List<Report> {
+  var reports = List<Report>()
+  for position in max(first, @oldest)..min(before, @next) { reports.push(@report(position)) }
+  reports
+}
+
+fn Meter.report(self, position: Position) -> Report {
+  require @oldest <= position < @next
+
+  // The buffer takes this many more readings before the one that pushes this one out.
+  room = position + @design.capacity - @next
+  :reading(Reading {
+    stamp: @design.counter.stamp(position),
+    value: @buffer[position - @oldest],
+    expires: if @due is some(due) { due + room * @design.interval } else { none },
+  })
+}
