@@ -1,0 +1,45 @@
+// What a collector has on its disk about one meter. It survives a crash, and it only grows.
+import ./counter { Position }
+import ./messages { Value }
+
+// A collector's place among those that hear one meter, counting from 0.
+pub type Seat = Size
+
+pub type Fate =
+  | stored(value: Value, heard_by: Seat)  // heard_by got this copy from the meter itself.
+  | lost
+
+// The positions from `first` up to but not including `before`.
+pub data Span { first: Position, before: Position }
+
+pub fn Span.has(self, position: Int) -> Bool { @first <= position < @before }
+
+pub type Ledger {
+  pub readonly fates: Map<Position, Fate> = Map(),
+  pub readonly settled: Position = 0,  // The first position with no fate.
+  pub readonly floor: Position = 0,    // The meter is known to hold nothing before this.
+}
+  claim every position in 0..@settled { @fates.has(position) }
+
+pub fn Ledger.new() -> Ledger { Ledger {} }
+
+// Writes a reading's fate, unless it has one already.
+pub fn Ledger.record(edit self, position: Position, fate: Fate) {
+  if @fates.has(position) { return }
+  @fates[position] = fate
+  while @fates.has(@settled) { @settled += 1 }
+}
+
+pub fn Ledger.raise_floor(edit self, floor: Position) { @floor = max(@floor, floor) }
+
+// Returns the runs of positions in this span that have no fate, in order.
+pub fn Ledger.gaps(self, span: Span) -> List<Span> {
+  var gaps = List<Span>(), position = span.first
+  while position < span.before {
+    first = position
+    while position < span.before and not @fates.has(position) { position += 1 }
+    if position > first { gaps.push(Span { first, before: position }) } else { position += 1 }
+  }
+
+  gaps
+}
