@@ -2,9 +2,12 @@
 //
 // What the meter sends waits in memory until the collector's next round. A round writes to the disk
 // first and speaks afterward, so nothing that a collector says can be undone by a crash.
+//
+// A reading is declared lost only when every collector that hears the meter has given it up. One
+// that's down or cut off may have the only copy, so the others wait for it, however long it takes.
 import ./counter { Counter, Position }
-import ./ledger { Ledger, Seat, Span }
-import ./messages { Reading, Report, Request, Tick, Value }
+import ./ledger { Ledger }
+import ./messages { Gossip, Reading, Report, Request, Seat, Span, Summary, Tick, Value }
 
 // How many positions a round looks at for gaps. The rest wait their turn, which keeps rounds cheap
 // and messages small after a long outage.
@@ -15,16 +18,23 @@ pub data Memory {
   inbox: Map<Position, Value> = Map(),  // Heard from the meter, and not yet on the disk.
   oldest: Position = 0,  // The meter's buffer is known to have moved on at least this far.
   next: Position = 0,  // The meter is known to have taken this many readings.
+  summaries: Map<Seat, Summary> = Map(),  // The last to arrive from each peer.
 }
 
 pub type Collector {
   pub readonly counter: Counter,
   pub readonly seat: Seat,
+  pub readonly seats: Size,  // How many collectors hear the meter, including this one.
   pub readonly disk: Ledger = Ledger(),
   pub readonly memory: Memory = Memory {},
 }
 
-pub fn Collector.new(counter: Counter, seat: Seat) -> Collector { Collector { counter, seat } }
+// What a round has to say to the meter, and to every peer.
+pub data Round { requests: List<Request>, summary: Summary }
+
+pub fn Collector.new(counter: Counter, seat: Seat, seats: Size) -> Collector {
+  Collector { counter, seat, seats }
+}
 
 pub fn Collector.crash(edit self) { @memory = Memory {} }
 
@@ -48,15 +58,42 @@ fn has_expired(reading: Reading, now: Tick) -> Bool {
   reading.expires is some(expires) and expires <= now
 }
 
+// Returns the replies to that peer. A fate that's shared goes straight to the disk.
+pub fn Collector.hear_peer(edit self, peer: Seat, gossip: Gossip) -> List<Gossip> {
+  match gossip {
+    :summary(summary) => {
+      @learn_range(summary.floor, summary.next)
+      @memory.summaries[peer] = summary
+      @shares(summary.gaps)
+    }
+    :share(position, fate) => {
+      @disk.record(position, fate)
+      []
+    }
+  }
+}
+
+// Returns all that the disk has for a peer's gaps.
+fn Collector.shares(self, gaps: [Span]) -> List<Gossip> {
+  var shares = List<Gossip>()
+  for gap in gaps {
+    for position in gap.first..gap.before {
+      if @disk.fates.get(position) is some(fate) { shares.push(:share(position, fate)) }
+    }
+  }
+
+  shares
+}
+
 fn Collector.learn_range(edit self, oldest: Position, next: Position) {
   @memory.oldest = max(@memory.oldest, oldest)
   @memory.next = max(@memory.next, next)
 }
 
-// Writes what's in memory to the disk, and returns what to tell the meter.
-pub fn Collector.run_round(edit self) -> List<Request> {
+pub fn Collector.run_round(edit self) -> Round {
   @save()
-  @requests()
+  @declare_losses()
+  Round { requests: @requests(), summary: @summary() }
 }
 
 fn Collector.save(edit self) {
@@ -64,6 +101,27 @@ fn Collector.save(edit self) {
 
   @memory.inbox.clear()
   @disk.raise_floor(@memory.oldest)
+}
+
+fn Collector.declare_losses(edit self) {
+  first = @disk.settled
+  for position in first..min(@disk.floor, first + window) {
+    if not @disk.fates.has(position) and @peers_gave_up(position) { @disk.record(position, :lost) }
+  }
+}
+
+fn Collector.peers_gave_up(self, position: Position) -> Bool {
+  for peer in 0..@seats {
+    if peer == @seat { continue }
+    summary = @memory.summaries.get(peer) else return false
+    if not summary.gives_up(position) { return false }
+  }
+
+  true
+}
+
+fn Collector.summary(self) -> Summary {
+  Summary { floor: @disk.floor, next: @memory.next, gaps: @gaps_from(@disk.settled) }
 }
 
 // Acknowledges all that's settled, and asks again for the gaps that the meter may still hold.

@@ -1,9 +1,10 @@
 import ./counter { Stamp }
+import ./messages { Fate }
 
 fn at(lap: Size, number: Size) -> Stamp { Stamp { lap, number } }
 
-// It hears a meter whose counter wraps at 4.
-fn collector_at(seat: Seat) -> Collector { Collector(Counter { size: 4 }, seat) }
+// It's one of three that hear a meter whose counter wraps at 4.
+fn collector_at(seat: Seat) -> Collector { Collector(Counter { size: 4 }, seat, 3) }
 
 fn Collector.hear(edit self, stamp: Stamp, value: Value) {
   @hear_meter(:reading(Reading { stamp, value, expires: none }), 0)
@@ -12,14 +13,14 @@ fn Collector.hear(edit self, stamp: Stamp, value: Value) {
 test "it acknowledges up to the first gap, and asks for a range that crosses the wrap" {
   var collector = collector_at(0)
   for stamp in [at(0, 0), at(0, 1), at(1, 2)] { collector.hear(stamp, 7) }
-  expect collector.run_round()
+  expect collector.run_round().requests
     == [:acknowledge(before: at(0, 2)), :resend(first: at(0, 2), before: at(1, 2))]
 }
 
 test "it learns of a missing last reading from the meter's announcement" {
   var collector = collector_at(0)
   collector.hear_meter(:holding(oldest: at(0, 0), next: at(0, 1)), 0)
-  expect collector.run_round()
+  expect collector.run_round().requests
     == [:acknowledge(before: at(0, 0)), :resend(first: at(0, 0), before: at(0, 1))]
 }
 
@@ -29,7 +30,7 @@ test "a crash loses what wasn't saved, and that's never acknowledged" {
   _ = collector.run_round()
   collector.hear(at(0, 1), 8)
   collector.crash()
-  expect collector.run_round() == [:acknowledge(before: at(0, 1))]
+  expect collector.run_round().requests == [:acknowledge(before: at(0, 1))]
 }
 
 test "a reading from before the wrap doesn't fill the gap with its number after it" {
@@ -39,7 +40,7 @@ test "a reading from before the wrap doesn't fill the gap with its number after 
   }
 
   collector.hear(at(0, 1), 7)
-  expect collector.run_round()
+  expect collector.run_round().requests
     == [:acknowledge(before: at(1, 1)), :resend(first: at(1, 1), before: at(1, 2))]
 }
 
@@ -58,4 +59,59 @@ test "a copy from below the floor is refused, even after a crash and whatever th
   collector.crash()
   collector.hear(at(0, 0), 7)
   expect collector.memory.inbox.is_empty()
+}
+
+// The meter has pushed out its first reading, and holds its second.
+const first_is_gone = Report.holding(oldest: at(0, 1), next: at(0, 2))
+
+// Sends this collector's summary to a peer, and takes in the replies.
+fn Collector.compare(edit self, edit peer: Collector) {
+  for reply in peer.hear_peer(@seat, :summary(@run_round().summary)) {
+    _ = @hear_peer(peer.seat, reply)
+  }
+}
+
+test "a reading that was pushed out is recovered from the peer that has it" {
+  var first = collector_at(0), second = collector_at(1)
+  second.hear(at(0, 0), 7)
+  _ = second.run_round()
+  first.hear_meter(first_is_gone, 0)
+  first.compare(edit second)
+  expect first.disk.fates.get(0) == :stored(value: 7, heard_by: 1)
+}
+
+test "a reading that's only in memory isn't shared" {
+  var first = collector_at(0), second = collector_at(1)
+  second.hear(at(0, 0), 7)
+  first.hear_meter(first_is_gone, 0)
+  first.compare(edit second)
+  expect first.disk.fates.is_empty()
+}
+
+test "a reading is lost only when every peer has given it up, and then it's acknowledged" {
+  var first = collector_at(0), second = collector_at(1), third = collector_at(2)
+  second.hear_meter(first_is_gone, 0)
+  second.compare(edit first)
+  expect first.run_round().requests[0] == :acknowledge(before: at(0, 0))
+
+  // The third lacks it too, but would still accept it from the meter.
+  third.hear_meter(:holding(oldest: at(0, 0), next: at(0, 1)), 0)
+  third.compare(edit first)
+  expect first.run_round().requests[0] == :acknowledge(before: at(0, 0))
+
+  third.hear_meter(first_is_gone, 0)
+  third.compare(edit first)
+  expect first.run_round().requests[0] == :acknowledge(before: at(0, 1))
+  expect first.disk.fates == Map.of_pairs([(0, Fate.lost)])
+
+  second.compare(edit first)
+  expect second.disk.fates == first.disk.fates
+}
+
+test "a collector with no peers decides alone, and saves what it heard before it does" {
+  var collector = Collector(Counter { size: 4 }, 0, 1)
+  collector.hear(at(0, 1), 7)
+  collector.hear_meter(:holding(oldest: at(0, 2), next: at(0, 3)), 0)
+  _ = collector.run_round()
+  expect collector.disk.fates == Map.of_pairs([(0, Fate.lost), (1, :stored(value: 7, heard_by: 0))])
 }

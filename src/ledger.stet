@@ -1,18 +1,6 @@
 // What a collector has on its disk about one meter. It survives a crash, and it only grows.
 import ./counter { Position }
-import ./messages { Value }
-
-// A collector's place among those that hear one meter, counting from 0.
-pub type Seat = Size
-
-pub type Fate =
-  | stored(value: Value, heard_by: Seat)  // heard_by got this copy from the meter itself.
-  | lost
-
-// The positions from `first` up to but not including `before`.
-pub data Span { first: Position, before: Position }
-
-pub fn Span.has(self, position: Int) -> Bool { @first <= position < @before }
+import ./messages { Fate, Span }
 
 pub type Ledger {
   pub readonly fates: Map<Position, Fate> = Map(),

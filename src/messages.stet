@@ -1,11 +1,23 @@
 // What meters and collectors say to each other. Each message states a fact that stays true, so it
 // does no harm for one to arrive late or twice.
-import ./counter { Stamp }
+import ./counter { Position, Stamp }
 
 pub type Tick = Size
 
 // What a meter measured, in watt-hours.
 pub type Value = u32
+
+// A collector's place among those that hear one meter, counting from 0.
+pub type Seat = Size
+
+pub type Fate =
+  | stored(value: Value, heard_by: Seat)  // heard_by got this copy from the meter itself.
+  | lost
+
+// The positions from `first` up to but not including `before`.
+pub data Span { first: Position, before: Position }
+
+pub fn Span.has(self, position: Int) -> Bool { @first <= position < @before }
 
 pub data Reading {
   stamp: Stamp,
@@ -23,3 +35,15 @@ pub type Report =
 pub type Request =
   | acknowledge(before: Stamp)  // Every earlier reading is stored or declared lost.
   | resend(first: Stamp, before: Stamp)
+
+// What a collector has, told by what it lacks. It also asks for those readings.
+pub data Summary { floor: Position, next: Position, gaps: List<Span> }
+
+// A gap below a collector's floor is its promise that it never got that reading from the meter, and
+// will never accept it from the meter.
+pub fn Summary.gives_up(self, position: Position) -> Bool {
+  position < @floor and @gaps.any(gap => gap.has(position))
+}
+
+// From a collector to another that hears the same meter.
+pub type Gossip = summary(Summary) | share(position: Position, fate: Fate)
