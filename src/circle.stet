@@ -1,0 +1,107 @@
+// One meter, the collectors that hear it, and the packets on their way between them. Rules never
+// reach across meters, so a whole network is one of these for each meter.
+//
+// A circle chooses nothing. Its caller says who acts or crashes next, and may deliver a packet at
+// any time, any number of times or never. The one thing that a caller can't do is make a packet up.
+import ./collector { Collector }
+import ./counter { Position }
+import ./messages { Gossip, Report, Request, Seat, Tick, Value }
+import ./meter { Count, Design, Meter }
+
+pub type Packet =
+  | report(to: Seat, report: Report)
+  | request(sender: Seat, request: Request)
+  | gossip(sender: Seat, to: Seat, gossip: Gossip)
+
+pub type PacketId = Size
+
+pub type Verdict = delivered(Value) | lost | pending
+
+pub type Circle {
+  pub readonly meter: Meter,
+  pub readonly collectors: List<Collector>,
+  pub readonly in_flight: Map<PacketId, Packet> = Map(),
+  pub readonly sent: Size = 0,  // How many packets have been sent, and so the next one's id.
+  pub readonly now: Tick = 0,
+}
+
+pub fn Circle.new(design: Design, seats: Count) -> Circle {
+  Circle {
+    meter: Meter(design),
+    collectors: List.filled_by(seats, seat => Collector(design.counter, seat, seats)),
+  }
+}
+
+// What the collectors' disks say of a reading.
+pub fn Circle.verdict(self, position: Position) -> Verdict {
+  for collector in @collectors {
+    match collector.disk.fates.get(position) {
+      some(:stored(value, _)) => return :delivered(value)
+      some(:lost) => return :lost
+      none => {}
+    }
+  }
+
+  :pending
+}
+
+// Whether every collector has a fate for every reading, and the meter has been told.
+pub fn Circle.is_settled(self) -> Bool {
+  @meter.acknowledged == @meter.next
+    and @collectors.all(collector => collector.disk.settled == @meter.next)
+}
+
+pub fn Circle.tick(edit self) { @now += 1 }
+
+pub fn Circle.take_reading(edit self, value: Value) {
+  require @meter.is_due(@now)
+
+  report = @meter.take_reading(value, @now)
+  @broadcast(report)
+}
+
+pub fn Circle.stop_meter(edit self) { @meter.stop() }
+
+pub fn Circle.announce(edit self) { @broadcast(@meter.announce()) }
+
+pub fn Circle.run_round(edit self, seat: Seat) {
+  require seat < @collectors.size
+
+  round = @collectors[seat].run_round()
+  for request in round.requests { @send(:request(sender: seat, request)) }
+  for peer in 0..@collectors.size {
+    if peer != seat {
+      @send(:gossip(sender: seat, to: peer, gossip: :summary(round.summary)))
+    }
+  }
+}
+
+pub fn Circle.crash(edit self, seat: Seat) {
+  require seat < @collectors.size
+
+  @collectors[seat].crash()
+}
+
+// The packet stays in flight, so it can be delivered again.
+pub fn Circle.deliver(edit self, id: PacketId) {
+  require @in_flight.has(id)
+
+  match @in_flight[id] {
+    :report(to, report) => @collectors[to].hear_meter(report, @now)
+    :request(_, request) => for report in @meter.receive(request) { @broadcast(report) }
+    :gossip(sender, to, gossip) => for reply in @collectors[to].hear_peer(sender, gossip) {
+      @send(:gossip(sender: to, to: sender, gossip: reply))
+    }
+  }
+}
+
+pub fn Circle.discard(edit self, id: PacketId) { _ = @in_flight.swap_remove(id) }
+
+fn Circle.broadcast(edit self, report: Report) {
+  for seat in 0..@collectors.size { @send(:report(to: seat, report)) }
+}
+
+fn Circle.send(edit self, packet: Packet) {
+  @in_flight[@sent] = packet
+  @sent += 1
+}
