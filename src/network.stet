@@ -1,0 +1,64 @@
+// An unreliable network. It only sees packets' ids, and decides when each arrives, if it does.
+import random
+import ./circle { PacketId }
+import ./messages { Tick }
+import ./meter { Count }
+
+pub type Percent = F64 where 0.0 <= it <= 100.0, "has to be from 0 to 100"
+
+pub data Faults {
+  loss: Percent = 0.0,
+  repeat: Percent = 0.0,
+  delay: Count = 1,  // A packet takes from 1 to this many ticks.
+  stragglers: Percent = 0.0,
+  straggler_delay: Int = 1,  // A straggler takes from 1 to this many.
+}
+
+// `is_last` says that no other copy of the packet is still to come.
+pub data Arrival { meter: Size, id: PacketId, is_last: Bool }
+
+pub data Traffic { sent: Size = 0, dropped: Size = 0, repeated: Size = 0, held_back: Size = 0 }
+
+pub type Network {
+  faults: Faults,
+  rng: random.Rng,
+  arrivals: Map<Int, List<Arrival>> = Map(),  // By tick.
+  pub readonly traffic: Traffic = Traffic {},
+}
+
+pub fn Network.new(faults: Faults, take rng: random.Rng) -> Network { Network { faults, rng } }
+
+// From now on, each new packet arrives once, on the next tick. Those under way keep their times.
+pub fn Network.mend(edit self) { @faults = Faults {} }
+
+// Returns false if the packet is dropped.
+pub fn Network.carry(edit self, meter: Size, id: PacketId, now: Tick) -> Bool {
+  @traffic.sent += 1
+  if @happens(@faults.loss) {
+    @traffic.dropped += 1
+    return false
+  }
+
+  var last = now + @pick_delay()
+  if @happens(@faults.repeat) {
+    @traffic.repeated += 1
+    other = now + @pick_delay()
+    @arrivals.get_or_insert(min(last, other), []).push(Arrival { meter, id, is_last: false })
+    last = max(last, other)
+  }
+
+  @arrivals.get_or_insert(last, []).push(Arrival { meter, id, is_last: true })
+  true
+}
+
+pub fn Network.take_arrivals(edit self, now: Tick) -> List<Arrival> {
+  @arrivals.swap_remove(now) else []
+}
+
+fn Network.pick_delay(edit self) -> Int {
+  if not @happens(@faults.stragglers) { return 1 + @rng.below(@faults.delay) }
+  @traffic.held_back += 1
+  1 + @rng.below(@faults.straggler_delay)
+}
+
+fn Network.happens(edit self, percent: Percent) -> Bool { @rng.chance(percent / 100.0) }

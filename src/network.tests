@@ -1,0 +1,41 @@
+// Sends 1,000 packets at tick 0, and returns what has arrived by tick 100, with its tick.
+fn Network.send_many(edit self) -> List<(Int, Arrival)> {
+  for id in 0..1000 { _ = @carry(0, id, 0) }
+  var arrived = List<(Int, Arrival)>()
+  for now in 0..=100 {
+    for arrival in @take_arrivals(now) { arrived.push((now, arrival)) }
+  }
+
+  arrived
+}
+
+test "it drops about as many packets as it's told to, and counts them" {
+  var network = Network(Faults { loss: 30.0 }, random.new(1))
+  arrived = network.send_many()
+  expect 650 < arrived.size < 750 and network.traffic.dropped == 1000 - arrived.size
+}
+
+test "delays cover their whole range, and stragglers go beyond it" {
+  stragglers = each(0.0, 50.0)
+  var network = Network(Faults { delay: 5, stragglers, straggler_delay: 20 }, random.new(1))
+  ticks = network.send_many().map(((tick, _)) => tick)
+  expect ticks.size == 1000 and ticks.min() == 1
+  expect ticks.max() == if stragglers == 0.0 { 5 } else { 20 }
+}
+
+test "a repeated packet arrives twice, and only the second is marked as the last" {
+  var network = Network(Faults { repeat: 100.0, delay: 3 }, random.new(1)), seen = Set<Int>()
+  arrived = network.send_many()
+  expect arrived.size == 2000
+  for (_, arrival) in arrived {
+    expect arrival.is_last == seen.has(arrival.id)
+    seen.add(arrival.id)
+  }
+}
+
+test "once it's mended, every packet arrives once, on the next tick" {
+  var network = Network(Faults { loss: 50.0, repeat: 50.0, delay: 9 }, random.new(1))
+  network.mend()
+  expect network.send_many().map(((tick, arrival)) => (tick, Int(arrival.id)))
+    == List.filled_by(1000, id => (1, id))
+}

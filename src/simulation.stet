@@ -1,0 +1,142 @@
+// Runs meters and collectors over the network, a tick at a time. The seed decides every choice.
+//
+// For `ticks` ticks, meters take readings and things go wrong. Then the readings and the faults
+// stop, and the nodes go on talking until every reading is settled.
+import random
+import ./circle { Circle, Packet }
+import ./messages { Seat, Tick }
+import ./meter { Count, Design }
+import ./network { Arrival, Faults, Network, Percent }
+
+const max_watt_hours = 9999
+
+pub data Setup {
+  meters: Count,
+  collectors: Count,
+  overlap: Count,  // How many collectors hear each meter.
+  design: Design,
+  round: Count,  // The ticks from one of a node's rounds to its next.
+  ticks: Tick,
+  faults: Faults,
+  crash: Percent,   // The chance that a node crashes on any one tick.
+  downtime: Count,  // A crashed node restarts after 1 to this many ticks.
+  seed: u64,
+} where overlap <= collectors
+
+// The collectors stand in a ring, and each meter is heard by a run that starts one further along.
+pub fn Setup.collector_at(self, meter: Size, seat: Seat) -> Size { (meter + seat) % @collectors }
+
+pub type Node = meter(Size) | collector(Size)
+
+pub type Simulation {
+  pub readonly setup: Setup,
+  pub readonly circles: List<Circle>,  // By meter.
+  pub readonly network: Network,
+  pub readonly now: Tick = 0,
+  pub readonly crashes: Size = 0,
+  restarts: Map<Node, Tick> = Map(),  // The nodes that are down, and when each will be back.
+  carried: List<Size>,  // How many of each circle's packets have been given to the network.
+  values: random.Rng,
+  luck: random.Rng,
+}
+
+pub fn Simulation.new(setup: Setup) -> Simulation {
+  Simulation {
+    setup,
+    circles: List.filled(setup.meters, Circle(setup.design, setup.overlap)),
+    network: Network(setup.faults, random.stream(setup.seed, 0)),
+    carried: List.filled(setup.meters, 0),
+    values: random.stream(setup.seed, 1),
+    luck: random.stream(setup.seed, 2),
+  }
+}
+
+pub fn Simulation.is_over(self) -> Bool {
+  @now >= @setup.ticks and @circles.all(circle => circle.is_settled())
+}
+
+pub fn Simulation.step(edit self) {
+  if @now == @setup.ticks { @end_faults() }
+  if @now < @setup.ticks {
+    for meter in 0..@setup.meters { @crash_or_restart(:meter(meter)) }
+    for collector in 0..@setup.collectors { @crash_or_restart(:collector(collector)) }
+  }
+
+  for meter in 0..@setup.meters { @take_reading(meter) }
+  for arrival in @network.take_arrivals(@now) { @deliver(arrival) }
+  for meter in 0..@setup.meters {
+    @run_rounds(meter)
+    @transmit(meter)
+    @circles[meter].tick()
+  }
+
+  @now += 1
+}
+
+fn Simulation.end_faults(edit self) {
+  @network.mend()
+  @restarts.clear()
+  for edit circle in @circles { circle.stop_meter() }
+}
+
+fn Simulation.is_up(self, node: Node) -> Bool { not @restarts.has(node) }
+
+fn Simulation.crash_or_restart(edit self, node: Node) {
+  if @restarts.get(node) is some(restart) {
+    if restart == @now { _ = @restarts.swap_remove(node) }
+  } else if @luck.chance(@setup.crash / 100.0) {
+    @crashes += 1
+    @restarts[node] = @now + 1 + @luck.below(@setup.downtime)
+    if node is :collector(collector) { @wipe_memory(collector) }
+  }
+}
+
+fn Simulation.wipe_memory(edit self, collector: Size) {
+  for meter in 0..@setup.meters {
+    seat = (collector - meter).floor_mod(@setup.collectors)
+    if seat < @setup.overlap { @circles[meter].crash(seat) }
+  }
+}
+
+fn Simulation.take_reading(edit self, meter: Size) {
+  if @is_up(:meter(meter)) and @circles[meter].meter.is_due(@now) {
+    @circles[meter].take_reading(u32(@values.below(max_watt_hours + 1)))
+  }
+}
+
+fn Simulation.deliver(edit self, arrival: Arrival) {
+  receiver = @receiver(arrival.meter, @circles[arrival.meter].in_flight[arrival.id])
+  if @is_up(receiver) { @circles[arrival.meter].deliver(arrival.id) }
+  if arrival.is_last { @circles[arrival.meter].discard(arrival.id) }
+}
+
+fn Simulation.receiver(self, meter: Size, packet: Packet) -> Node {
+  match packet {
+    :request(_, _) => :meter(meter)
+    :report(to, _) | :gossip(_, to, _) => :collector(@setup.collector_at(meter, to))
+  }
+}
+
+fn Simulation.run_rounds(edit self, meter: Size) {
+  if @has_round(:meter(meter)) { @circles[meter].announce() }
+  for seat in 0..@setup.overlap {
+    if @has_round(:collector(@setup.collector_at(meter, seat))) { @circles[meter].run_round(seat) }
+  }
+}
+
+// Nodes are staggered, so that they don't all speak on the same tick.
+fn Simulation.has_round(self, node: Node) -> Bool {
+  offset = match node {
+    :meter(index) | :collector(index) => index
+  }
+
+  (@now + offset) % @setup.round == 0 and @is_up(node)
+}
+
+fn Simulation.transmit(edit self, meter: Size) {
+  for id in @carried[meter]..@circles[meter].sent {
+    if not @network.carry(meter, id, @now) { @circles[meter].discard(id) }
+  }
+
+  @carried[meter] = @circles[meter].sent
+}

@@ -1,0 +1,117 @@
+import ./audit { Audit }
+import ./circle { Verdict }
+import ./counter { Counter }
+
+// Three meters take 30 readings each, and nothing goes wrong.
+const calm = Setup {
+  meters: 3,
+  collectors: 3,
+  overlap: 2,
+  design: Design { counter: Counter { size: 4 }, capacity: 3, interval: 4 },
+  round: 3,
+  ticks: 120,
+  faults: Faults {},
+  crash: 0.0,
+  downtime: 20,
+  seed: 1,
+}
+
+const storm = Faults { loss: 50.0, repeat: 20.0, delay: 6, stragglers: 10.0, straggler_delay: 40 }
+
+// Runs to the end, and checks the rules after every tick.
+fn audited(setup: Setup) -> Simulation {
+  var simulation = Simulation(setup), audits = List.filled(setup.meters, Audit())
+  while not simulation.is_over() {
+    expect simulation.now < setup.ticks + 100
+    simulation.step()
+    for meter, circle in simulation.circles { audits[meter].check(circle) }
+  }
+
+  for meter, circle in simulation.circles { audits[meter].check_end(circle) }
+  simulation
+}
+
+fn Simulation.verdicts(self) -> List<Verdict> {
+  @circles.flat_map(circle => List.filled_by(circle.meter.next, at => circle.verdict(at)))
+}
+
+test "with no faults, every reading is delivered" {
+  expect audited(calm).verdicts().count(verdict => verdict is :delivered(_)) == 90
+}
+
+test "if nothing gets through, only what's in the buffer at the end is delivered" {
+  simulation = audited(Setup { ..calm, faults: Faults { loss: 100.0 } })
+  for circle in simulation.circles {
+    for position in 0..30 {
+      expect (circle.verdict(position) == :lost) == (position < 27)
+    }
+  }
+}
+
+test "a buffer that never fills loses nothing, whatever goes wrong" (seed: u64) {
+  design = Design { ..calm.design, capacity: 30 }
+  expect not audited(Setup { ..calm, design, faults: storm, crash: 5.0, seed })
+    .verdicts()
+    .has(:lost)
+}
+
+test "an outage that's longer than a round's window is settled too" {
+  design = Design { ..calm.design, capacity: 300, interval: 1 }
+  setup = Setup { ..calm, meters: 1, design, ticks: 700, faults: Faults { loss: 100.0 } }
+  expect audited(setup).verdicts().count(verdict => verdict == :lost) == 400
+}
+
+test "a meter that's down takes no readings" {
+  expect audited(Setup { ..calm, crash: 100.0, downtime: 1_000_000 }).verdicts().is_empty()
+}
+
+test "a collector's crash wipes its memory of every meter, and nobody else's" {
+  var simulation = Simulation(Setup { ..calm, collectors: 4, round: 100 })
+  for _ in 0..2 { simulation.step() }
+  simulation.wipe_memory(1)
+  expect simulation.circles.map(circle => circle.collectors.map(each => each.memory.inbox.size))
+    == [[1, 0], [0, 1], [1, 1]]
+}
+
+test "a seed always gives the same run, and another seed gives another" {
+  setup = Setup { ..calm, faults: storm, crash: 2.0 }
+  first = audited(setup)
+  expect first.crashes > 0 and first.verdicts().has(:lost)
+  expect audited(setup).verdicts() == first.verdicts()
+  expect audited(Setup { ..setup, seed: 2 }).verdicts() != first.verdicts()
+}
+
+type Few = Int where 1 <= it <= 4
+type Quarters = Int where 0 <= it <= 4
+
+data Shape { overlap: Few, others: Quarters, wrap: Few, capacity: Few, interval: Few, round: Few }
+data Weather { loss: Quarters, repeat: Quarters, stragglers: Quarters, crash: Quarters, delay: Few }
+
+test "the rules hold and all is settled in any weather" (
+  shape: Shape,
+  weather: Weather,
+  seed: u64,
+) {
+  _ = audited(Setup {
+    meters: 2,
+    collectors: shape.overlap + shape.others,
+    overlap: shape.overlap,
+    design: Design {
+      counter: Counter { size: shape.wrap },
+      capacity: shape.capacity,
+      interval: shape.interval,
+    },
+    round: shape.round,
+    ticks: 60,
+    faults: Faults {
+      loss: F64(weather.loss * 25),
+      repeat: F64(weather.repeat * 25),
+      delay: weather.delay,
+      stragglers: F64(weather.stragglers * 25),
+      straggler_delay: 40,
+    },
+    crash: F64(weather.crash * 5),
+    downtime: 15,
+    seed,
+  })
+}
