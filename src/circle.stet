@@ -71,7 +71,7 @@ pub fn Circle.run_round(edit self, seat: Seat) {
   for request in round.requests { @send(:request(sender: seat, request)) }
   for peer in 0..@collectors.size {
     if peer != seat {
-      @send(:gossip(sender: seat, to: peer, gossip: :summary(round.summary)))
+      @send(:gossip(sender: seat, to: peer, gossip: :summary(copy round.summary)))
     }
   }
 }

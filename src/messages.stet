@@ -2,7 +2,7 @@
 // does no harm for one to arrive late or twice.
 import ./counter { Position, Stamp }
 
-pub type Tick = Size
+pub type Tick = Int where it >= 0
 
 // What a meter measured, in watt-hours.
 pub type Value = u32

@@ -48,3 +48,10 @@ test "an acknowledgment from an earlier lap, or of readings never taken, forgets
   _ = meter.receive(:acknowledge(before: each(at(0, 2), at(2, 0))))
   expect meter.buffer == Deque.of([104, 105, 106])
 }
+
+test "the largest buffer and interval give an expiry that fits" {
+  most = 1_000_000_000
+  var meter = Meter(Design { counter: Counter { size: 4 }, capacity: most, interval: most })
+  expect meter.take_reading(7, 0)
+    == :reading(Reading { stamp: at(0, 0), value: 7, expires: most * most })
+}

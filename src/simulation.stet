@@ -26,6 +26,10 @@ pub data Setup {
 // The collectors stand in a ring, and each meter is heard by a run that starts one further along.
 pub fn Setup.collector_at(self, meter: Size, seat: Seat) -> Size { (meter + seat) % @collectors }
 
+pub fn Setup.collectors_of(self, meter: Size) -> List<Size> {
+  List.filled_by(@overlap, seat => @collector_at(meter, seat))
+}
+
 pub type Node = meter(Size) | collector(Size)
 
 pub type Simulation {

@@ -1,0 +1,90 @@
+// Shows an operator which readings arrived and which are gone for good.
+import unicode
+import ./circle { Circle, Verdict }
+import ./counter { Position }
+import ./simulation { Simulation }
+
+// A row of the chart is one lap, or this much of a longer one.
+const max_row_size = 64
+
+table symbol(verdict: Verdict) -> Str {
+  :delivered(_) => "."
+  :lost         => "X"
+  :pending      => "?"
+}
+
+pub fn text(simulation: Simulation) -> Text {
+  verdicts = simulation.circles.map(circle => all_verdicts(circle))
+  var report = "Readings by lap:number, where . is delivered, X is lost and ? is pending\n\n"
+  for meter, circle in simulation.circles {
+    collectors = simulation.setup.collectors_of(meter).map(collector => "c{collector}")
+    report.add("m{meter}, heard by {collectors.join(" ")}\n")
+    report.add(chart(circle, verdicts[meter]))
+    report.add("\n")
+  }
+
+  "{report}{totals(verdicts)}\n{history(simulation)}"
+}
+
+fn all_verdicts(circle: Circle) -> List<Verdict> {
+  List.filled_by(circle.meter.next, position => circle.verdict(position))
+}
+
+fn chart(circle: Circle, verdicts: [Verdict]) -> Text {
+  if verdicts.is_empty() { return "  no readings\n" }
+  counter = circle.meter.design.counter
+  var rows = List<List<Text>>(), first: Position = 0
+  while first < verdicts.size {
+    stamp = counter.stamp(first)
+    size = min(max_row_size, min(counter.size - stamp.number, verdicts.size - first))
+    row = verdicts[first..first + size]
+    var cells: List<Text> = ["  {stamp}", row.map(verdict => symbol(verdict)).join("")]
+    if row.has(:lost) { cells.push("lost {lost_numbers(row, stamp.number)}") }
+    rows.push(cells)
+    first += size
+  }
+
+  unicode.format_table(rows, [:right])
+}
+
+// Lists a row's lost readings, as in "3, 7-9".
+fn lost_numbers(row: [Verdict], first_number: Int) -> Text {
+  var ranges = List<Text>(), number = first_number
+  for run in row.chunks_by(verdict => verdict == :lost) {
+    if run[0] == :lost {
+      ranges.push(if run.size == 1 { "{number}" } else { "{number}-{number + run.size - 1}" })
+    }
+
+    number += run.size
+  }
+
+  ranges.join(", ")
+}
+
+fn totals(verdicts: [List<Verdict>]) -> Text {
+  var rows: List<List<Text>> = [["meter", "taken", "delivered", "lost", "pending"]]
+  for meter, of_meter in verdicts { rows.push(totals_row("m{meter}", of_meter)) }
+  rows.push(totals_row("all", verdicts.flat_map(of_meter => of_meter)))
+  unicode.format_table(rows, [:left, :right, :right, :right, :right])
+}
+
+fn totals_row(name: Str, verdicts: [Verdict]) -> List<Text> {
+  [
+    name,
+    "{verdicts.size}",
+    "{verdicts.count(verdict => verdict is :delivered(_))}",
+    "{verdicts.count(verdict => verdict == :lost)}",
+    "{verdicts.count(verdict => verdict == :pending)}",
+  ]
+}
+
+fn history(simulation: Simulation) -> Text {
+  traffic = simulation.network.traffic
+  ending = if simulation.is_over() { "Settled" } else { "Stopped" }
+  crashes = simulation.crashes.with_noun("crash", "crashes")
+  """
+    {ending} after {simulation.now.with_noun("tick", "ticks")} and {crashes}, with seed {simulation.setup.seed}.
+    Packets: {traffic.sent} sent, {traffic.dropped} dropped, {traffic.repeated} repeated, {traffic.held_back} held back.
+
+    """
+}
