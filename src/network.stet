@@ -11,7 +11,7 @@ pub data Faults {
   repeat: Percent = 0.0,
   delay: Count = 1,  // A packet takes from 1 to this many ticks.
   stragglers: Percent = 0.0,
-  straggler_delay: Int = 1,  // A straggler takes from 1 to this many.
+  straggler_delay: Int = 1,  // A straggler takes from 1 to this many more.
 }
 
 // `is_last` says that no other copy of the packet is still to come.
@@ -56,9 +56,10 @@ pub fn Network.take_arrivals(edit self, now: Tick) -> List<Arrival> {
 }
 
 fn Network.pick_delay(edit self) -> Int {
-  if not @happens(@faults.stragglers) { return 1 + @rng.below(@faults.delay) }
+  delay = 1 + @rng.below(@faults.delay)
+  if not @happens(@faults.stragglers) { return delay }
   @traffic.held_back += 1
-  1 + @rng.below(@faults.straggler_delay)
+  delay + 1 + @rng.below(@faults.straggler_delay)
 }
 
 fn Network.happens(edit self, percent: Percent) -> Bool { @rng.chance(percent / 100.0) }

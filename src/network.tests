@@ -20,7 +20,7 @@ test "delays cover their whole range, and stragglers go beyond it" {
   var network = Network(Faults { delay: 5, stragglers, straggler_delay: 20 }, random.new(1))
   ticks = network.send_many().map(((tick, _)) => tick)
   expect ticks.size == 1000 and ticks.min() == 1
-  expect ticks.max() == if stragglers == 0.0 { 5 } else { 20 }
+  expect ticks.max() == if stragglers == 0.0 { 5 } else { 25 }
 }
 
 test "a repeated packet arrives twice, and only the second is marked as the last" {
