@@ -27,6 +27,7 @@ data Options {
   downtime: Count = 60,       // the most ticks that a crashed node stays down
   seed: u64 = 1,              // decides every random choice
   snapshot: Bool,             // stop after --ticks, without waiting for the nodes to settle
+  csv: Bool,                  // print a line for each reading in place of the chart
 } where (overlap else 1) <= collectors, "--overlap is above --collectors"
 
 Options is cli.Cli
@@ -59,7 +60,7 @@ fn Options.is_done(self, simulation: Simulation) -> Bool {
 fn run(options: Options, print: fn([u8]) fails io.Error) {
   var simulation = Simulation(options.setup())
   while not options.is_done(simulation) { simulation.step() }
-  print(report.text(simulation))
+  print(if options.csv { report.csv(simulation) } else { report.text(simulation) })
 }
 
 fn main() -> u8 {

@@ -44,6 +44,17 @@ test "each meter is heard by its own run of collectors" with scenarios {
   })
 }
 
+test "the CSV has a line for each reading, with a value only if it was delivered" with scenarios {
+  header = "meter,lap,number,verdict,watt_hours,stored_by\n"
+  options = "--csv --meters 1 --wrap 2 --buffer 1 --ticks 15 --loss 100 --crash 0"
+  with_tool(() => {
+    expect run_command(options).stdout
+      == "{header}m0,0,0,lost,,\nm0,0,1,lost,,\nm0,1,0,delivered,8975,c0 c1\n"
+    expect run_command("{options} --snapshot").stdout
+      == "{header}m0,0,0,pending,,\nm0,0,1,pending,,\nm0,1,0,pending,,\n"
+  })
+}
+
 fn refusal(message: Str) -> CommandResult {
   CommandResult { exit_code: 2, stderr: "gaps: {message} (see --help)\n" }
 }

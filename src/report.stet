@@ -88,3 +88,33 @@ fn history(simulation: Simulation) -> Text {
 
     """
 }
+
+// One line for each reading. Only a delivered one has a value, and collectors that store it.
+pub fn csv(simulation: Simulation) -> Text {
+  var csv = "meter,lap,number,verdict,watt_hours,stored_by\n"
+  for meter, circle in simulation.circles {
+    for position, verdict in all_verdicts(circle) {
+      stamp = circle.meter.design.counter.stamp(position)
+      columns = match verdict {
+        :delivered(value) => "delivered,{value},{holders(simulation, meter, position)}"
+        :lost => "lost,,"
+        :pending => "pending,,"
+      }
+
+      csv.add("m{meter},{stamp.lap},{stamp.number},{columns}\n")
+    }
+  }
+
+  csv
+}
+
+fn holders(simulation: Simulation, meter: Size, position: Position) -> Text {
+  var names = List<Text>()
+  for seat, collector in simulation.circles[meter].collectors {
+    if collector.disk.fates.get(position) is some(:stored(_, _)) {
+      names.push("c{simulation.setup.collector_at(meter, seat)}")
+    }
+  }
+
+  names.join(" ")
+}
