@@ -64,7 +64,8 @@ pub fn Circle.stop_meter(edit self) { @meter.stop() }
 
 pub fn Circle.announce(edit self) { @broadcast(@meter.announce()) }
 
-pub fn Circle.run_round(edit self, seat: Seat) {
+// Returns the readings that the round declared lost.
+pub fn Circle.run_round(edit self, seat: Seat) -> ignorable List<Position> {
   require seat < @collectors.size
 
   round = @collectors[seat].run_round()
@@ -74,6 +75,8 @@ pub fn Circle.run_round(edit self, seat: Seat) {
       @send(:gossip(sender: seat, to: peer, gossip: :summary(copy round.summary)))
     }
   }
+
+  round.losses
 }
 
 pub fn Circle.crash(edit self, seat: Seat) {

@@ -29,8 +29,8 @@ pub type Collector {
   pub readonly memory: Memory = Memory {},
 }
 
-// What a round has to say to the meter, and to every peer.
-pub data Round { requests: List<Request>, summary: Summary }
+// What a round declared lost, and what it has to say to the meter and to every peer.
+pub data Round { losses: List<Position>, requests: List<Request>, summary: Summary }
 
 pub fn Collector.new(counter: Counter, seat: Seat, seats: Size) -> Collector {
   Collector { counter, seat, seats }
@@ -92,8 +92,9 @@ fn Collector.learn_range(edit self, oldest: Position, next: Position) {
 
 pub fn Collector.run_round(edit self) -> Round {
   @save()
-  @declare_losses()
-  Round { requests: @requests(), summary: @summary() }
+  losses = @find_losses()
+  for position in losses { @disk.record(position, :lost) }
+  Round { losses, requests: @requests(), summary: @summary() }
 }
 
 fn Collector.save(edit self) {
@@ -103,11 +104,14 @@ fn Collector.save(edit self) {
   @disk.raise_floor(@memory.oldest)
 }
 
-fn Collector.declare_losses(edit self) {
-  first = @disk.settled
-  for position in first..min(@disk.floor, first + window) {
-    if not @disk.fates.has(position) and @peers_gave_up(position) { @disk.record(position, :lost) }
+// Returns the readings that this collector and all of its peers have given up.
+fn Collector.find_losses(self) -> List<Position> {
+  var losses = List<Position>()
+  for position in @disk.settled..min(@disk.floor, @disk.settled + window) {
+    if not @disk.fates.has(position) and @peers_gave_up(position) { losses.push(position) }
   }
+
+  losses
 }
 
 fn Collector.peers_gave_up(self, position: Position) -> Bool {

@@ -6,6 +6,7 @@ import ./meter { Count, Design }
 import ./network { Faults, Percent }
 import ./report
 import ./simulation { Setup, Simulation }
+import ./timeline
 
 type Ticks = Int where 0 <= it <= 1_000_000_000
 
@@ -28,7 +29,10 @@ data Options {
   seed: u64 = 1,              // decides every random choice
   snapshot: Bool,             // stop after --ticks, without waiting for the nodes to settle
   csv: Bool,                  // print a line for each reading in place of the chart
-} where (overlap else 1) <= collectors, "--overlap is above --collectors"
+  trace: Bool,                // print every event before the chart
+}
+  where (overlap else 1) <= collectors, "--overlap is above --collectors",
+    not (csv and trace), "--csv and --trace can't be used together"
 
 Options is cli.Cli
 
@@ -59,7 +63,14 @@ fn Options.is_done(self, simulation: Simulation) -> Bool {
 
 fn run(options: Options, print: fn([u8]) fails io.Error) {
   var simulation = Simulation(options.setup())
-  while not options.is_done(simulation) { simulation.step() }
+  while not options.is_done(simulation) {
+    tick = simulation.now
+    simulation.step()
+    if options.trace {
+      print(timeline.lines(simulation.setup, tick, simulation.events))
+    }
+  }
+
   print(if options.csv { report.csv(simulation) } else { report.text(simulation) })
 }
 

@@ -55,6 +55,22 @@ test "the CSV has a line for each reading, with a value only if it was delivered
   })
 }
 
+test "the trace tells how a reading was lost, and ends with the same report" with scenarios {
+  options = "--meters 1 --wrap 2 --buffer 1 --ticks 6 --loss 100 --crash 0"
+  with_tool(() => {
+    output = run_command("{options} --trace").stdout
+    expect output.ends_with(run_command(options).stdout)
+    expect output.lines().filter(line => line.contains("0:0 ")).first_items(3) == [
+      "    0  m0 takes 0:0 = 2716",
+      "    0  m0 > c0  reading 0:0 = 2716  (dropped)",
+      "    0  m0 > c1  reading 0:0 = 2716  (dropped)",
+    ]
+    expect output.contains("    5  m0 pushes out 0:0\n")
+    expect output.contains("gaps 0:0..1:0, floor 0:1\n   12  c0 declares m0 0:0 lost\n")
+    expect output.contains("   17  c0 > c1  for m0, share 0:0 lost\n")
+  })
+}
+
 fn refusal(message: Str) -> CommandResult {
   CommandResult { exit_code: 2, stderr: "gaps: {message} (see --help)\n" }
 }
@@ -62,6 +78,7 @@ fn refusal(message: Str) -> CommandResult {
 test "options that make no sense are refused" with scenarios {
   with_tool(() => {
     expect run_command("--overlap 4") == refusal("--overlap is above --collectors")
+    expect run_command("--csv --trace") == refusal("--csv and --trace can't be used together")
     expect run_command("--loss 101") == refusal("--loss: has to be from 0 to 100")
     expect run_command("--wrap 0") == refusal("--wrap must be 1 to 4294967296")
     expect run_command("--buffer 0") == refusal("--buffer must be 1 to 1000000000")

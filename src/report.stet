@@ -17,7 +17,7 @@ pub fn text(simulation: Simulation) -> Text {
   verdicts = simulation.circles.map(circle => all_verdicts(circle))
   var report = "Readings by lap:number, where . is delivered, X is lost and ? is pending\n\n"
   for meter, circle in simulation.circles {
-    collectors = simulation.setup.collectors_of(meter).map(collector => "c{collector}")
+    collectors = simulation.setup.collectors_of(meter).map(collector => "{collector}")
     report.add("m{meter}, heard by {collectors.join(" ")}\n")
     report.add(chart(circle, verdicts[meter]))
     report.add("\n")
@@ -112,7 +112,7 @@ fn holders(simulation: Simulation, meter: Size, position: Position) -> Text {
   var names = List<Text>()
   for seat, collector in simulation.circles[meter].collectors {
     if collector.disk.fates.get(position) is some(:stored(_, _)) {
-      names.push("c{simulation.setup.collector_at(meter, seat)}")
+      names.push("{simulation.setup.collector_at(meter, seat)}")
     }
   }
 

@@ -4,7 +4,8 @@
 // stop, and the nodes go on talking until every reading is settled.
 import random
 import ./circle { Circle, Packet }
-import ./messages { Seat, Tick }
+import ./counter { Position }
+import ./messages { Seat, Tick, Value }
 import ./meter { Count, Design }
 import ./network { Arrival, Faults, Network, Percent }
 
@@ -24,13 +25,44 @@ pub data Setup {
 } where overlap <= collectors
 
 // The collectors stand in a ring, and each meter is heard by a run that starts one further along.
-pub fn Setup.collector_at(self, meter: Size, seat: Seat) -> Size { (meter + seat) % @collectors }
+pub fn Setup.collector_at(self, meter: Size, seat: Seat) -> Node {
+  :collector((meter + seat) % @collectors)
+}
 
-pub fn Setup.collectors_of(self, meter: Size) -> List<Size> {
+pub fn Setup.collectors_of(self, meter: Size) -> List<Node> {
   List.filled_by(@overlap, seat => @collector_at(meter, seat))
 }
 
+// Returns who sent one of this meter's packets, and who it's for.
+pub fn Setup.route(self, meter: Size, packet: Packet) -> (Node, Node) {
+  match packet {
+    :report(to, _) => (:meter(meter), @collector_at(meter, to))
+    :request(sender, _) => (@collector_at(meter, sender), :meter(meter))
+    :gossip(sender, to, _) => (@collector_at(meter, sender), @collector_at(meter, to))
+  }
+}
+
 pub type Node = meter(Size) | collector(Size)
+
+pub Node is Shown {
+  fn text(self) -> Text {
+    match self {
+      :meter(index) => "m{index}"
+      :collector(index) => "c{index}"
+    }
+  }
+}
+
+pub type Outcome = arrived | dropped | receiver_down
+
+pub type Event =
+  | crashed(Node)
+  | restarted(Node)
+  | took(meter: Size, position: Position, value: Value)
+  | pushed_out(meter: Size, position: Position)
+  | declared_lost(by: Node, meter: Size, position: Position)
+  | packet(meter: Size, packet: Packet, outcome: Outcome)
+  | faults_ended
 
 pub type Simulation {
   pub readonly setup: Setup,
@@ -38,6 +70,7 @@ pub type Simulation {
   pub readonly network: Network,
   pub readonly now: Tick = 0,
   pub readonly crashes: Size = 0,
+  pub readonly events: List<Event> = [],  // What happened in the last step.
   restarts: Map<Node, Tick> = Map(),  // The nodes that are down, and when each will be back.
   carried: List<Size>,  // How many of each circle's packets have been given to the network.
   values: random.Rng,
@@ -60,6 +93,7 @@ pub fn Simulation.is_over(self) -> Bool {
 }
 
 pub fn Simulation.step(edit self) {
+  @events.clear()
   if @now == @setup.ticks { @end_faults() }
   if @now < @setup.ticks {
     for meter in 0..@setup.meters { @crash_or_restart(:meter(meter)) }
@@ -78,6 +112,7 @@ pub fn Simulation.step(edit self) {
 }
 
 fn Simulation.end_faults(edit self) {
+  @events.push(:faults_ended)
   @network.mend()
   @restarts.clear()
   for edit circle in @circles { circle.stop_meter() }
@@ -87,8 +122,12 @@ fn Simulation.is_up(self, node: Node) -> Bool { not @restarts.has(node) }
 
 fn Simulation.crash_or_restart(edit self, node: Node) {
   if @restarts.get(node) is some(restart) {
-    if restart == @now { _ = @restarts.swap_remove(node) }
+    if restart == @now {
+      @events.push(:restarted(node))
+      _ = @restarts.swap_remove(node)
+    }
   } else if @luck.chance(@setup.crash / 100.0) {
+    @events.push(:crashed(node))
     @crashes += 1
     @restarts[node] = @now + 1 + @luck.below(@setup.downtime)
     if node is :collector(collector) { @wipe_memory(collector) }
@@ -103,28 +142,33 @@ fn Simulation.wipe_memory(edit self, collector: Size) {
 }
 
 fn Simulation.take_reading(edit self, meter: Size) {
-  if @is_up(:meter(meter)) and @circles[meter].meter.is_due(@now) {
-    @circles[meter].take_reading(u32(@values.below(max_watt_hours + 1)))
-  }
+  if not @is_up(:meter(meter)) or not @circles[meter].meter.is_due(@now) { return }
+  value = u32(@values.below(max_watt_hours + 1))
+  edit circle = @circles[meter]
+  @events.push(:took(meter, position: circle.meter.next, value))
+  oldest = circle.meter.oldest
+  circle.take_reading(value)
+  if circle.meter.oldest > oldest { @events.push(:pushed_out(meter, position: oldest)) }
 }
 
 fn Simulation.deliver(edit self, arrival: Arrival) {
-  receiver = @receiver(arrival.meter, @circles[arrival.meter].in_flight[arrival.id])
-  if @is_up(receiver) { @circles[arrival.meter].deliver(arrival.id) }
-  if arrival.is_last { @circles[arrival.meter].discard(arrival.id) }
-}
-
-fn Simulation.receiver(self, meter: Size, packet: Packet) -> Node {
-  match packet {
-    :request(_, _) => :meter(meter)
-    :report(to, _) | :gossip(_, to, _) => :collector(@setup.collector_at(meter, to))
-  }
+  Arrival { meter, id, is_last } = arrival
+  packet = @circles[meter].in_flight[id]
+  (_, receiver) = @setup.route(meter, packet)
+  is_up = @is_up(receiver)
+  @events.push(:packet(meter, packet, outcome: if is_up { :arrived } else { :receiver_down }))
+  if is_up { @circles[meter].deliver(id) }
+  if is_last { @circles[meter].discard(id) }
 }
 
 fn Simulation.run_rounds(edit self, meter: Size) {
   if @has_round(:meter(meter)) { @circles[meter].announce() }
   for seat in 0..@setup.overlap {
-    if @has_round(:collector(@setup.collector_at(meter, seat))) { @circles[meter].run_round(seat) }
+    collector = @setup.collector_at(meter, seat)
+    if not @has_round(collector) { continue }
+    for position in @circles[meter].run_round(seat) {
+      @events.push(:declared_lost(by: collector, meter, position))
+    }
   }
 }
 
@@ -139,7 +183,9 @@ fn Simulation.has_round(self, node: Node) -> Bool {
 
 fn Simulation.transmit(edit self, meter: Size) {
   for id in @carried[meter]..@circles[meter].sent {
-    if not @network.carry(meter, id, @now) { @circles[meter].discard(id) }
+    if @network.carry(meter, id, @now) { continue }
+    @events.push(:packet(meter, packet: @circles[meter].in_flight[id], outcome: :dropped))
+    @circles[meter].discard(id)
   }
 
   @carried[meter] = @circles[meter].sent

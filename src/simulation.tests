@@ -81,6 +81,31 @@ test "a seed always gives the same run, and another seed gives another" {
   expect audited(Setup { ..setup, seed: 2 }).verdicts() != first.verdicts()
 }
 
+test "a node neither hears nor speaks between its crash and its restart" (seed: u64) {
+  setup = Setup { ..calm, faults: Faults { loss: 50.0 }, crash: 5.0, seed }
+  var simulation = Simulation(setup), down = Set<Node>()
+  for _ in 0..setup.ticks {
+    simulation.step()
+    for event in simulation.events {
+      match event {
+        :crashed(node) => down.add(node)
+        :restarted(node) => { _ = down.swap_remove(node) }
+        :took(meter, _, _) => expect not down.has(:meter(meter))
+        :packet(meter, packet, outcome) => {
+          // A packet is dropped on the tick that it's sent.
+          (sender, receiver) = setup.route(meter, packet)
+          if outcome == :dropped {
+            expect not down.has(sender)
+          } else {
+            expect down.has(receiver) == (outcome == :receiver_down)
+          }
+        }
+        else => {}
+      }
+    }
+  }
+}
+
 type Few = Int where 1 <= it <= 4
 type Quarters = Int where 0 <= it <= 4
 
