@@ -135,9 +135,9 @@ fn Simulation.crash_or_restart(edit self, node: Node) {
 }
 
 fn Simulation.wipe_memory(edit self, collector: Size) {
-  for meter in 0..@setup.meters {
-    seat = (collector - meter).floor_mod(@setup.collectors)
-    if seat < @setup.overlap { @circles[meter].crash(seat) }
+  for seat in 0..@setup.overlap {
+    first_meter = (collector - seat).floor_mod(@setup.collectors)
+    for meter in first_meter..@setup.meters by @setup.collectors { @circles[meter].crash(seat) }
   }
 }
 

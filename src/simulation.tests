@@ -66,11 +66,11 @@ test "a meter that's down takes no readings" {
 }
 
 test "a collector's crash wipes its memory of every meter, and nobody else's" {
-  var simulation = Simulation(Setup { ..calm, collectors: 4, round: 100 })
+  var simulation = Simulation(Setup { ..calm, meters: 5, collectors: 4, round: 100 })
   for _ in 0..2 { simulation.step() }
   simulation.wipe_memory(1)
   expect simulation.circles.map(circle => circle.collectors.map(each => each.memory.inbox.size))
-    == [[1, 0], [0, 1], [1, 1]]
+    == [[1, 0], [0, 1], [1, 1], [1, 1], [1, 0]]
 }
 
 test "a seed always gives the same run, and another seed gives another" {
