@@ -21,10 +21,46 @@ pub type Meter {
   pub readonly next: Position = 0,  // The position that the next reading will have.
   pub readonly acknowledged: Position = 0,  // The furthest that an acknowledgment has reached.
   pub readonly due: Tick? = 0,  // When it may take a reading, or none once it's stopped.
+  pub readonly taken: ProofOnly<List<Value>> = proof_only([]),  // Every reading, by position.
 }
+  claim @taken.size == @next
   claim @buffer.size == @next - @oldest and @buffer.size <= @design.capacity
+  claim every position in @oldest..@next { @buffer[position - @oldest] == @taken[position] }
   // It forgets a reading only when that's acknowledged, or when a full buffer pushes it out.
   claim @oldest == max(@acknowledged, @next - @design.capacity)
+
+pub spec fn Meter.took(self, position: Int, value: Value) -> Bool {
+  0 <= position < @taken.size and @taken[position] == value
+}
+
+// Whether a report that the meter sent at some time is still true.
+pub spec fn Meter.stands_by(self, report: Report, now: Int) -> Bool {
+  match report {
+    :holding(oldest, _) => @design.counter.position_of(oldest) <= @oldest
+    :reading(reading) => {
+      position = @design.counter.position_of(reading.stamp)
+      @took(position, reading.value) and @expires_in_time(position, reading.expires, now)
+    }
+  }
+}
+
+// Whether a copy with this expiry will have expired by the time that its reading is pushed out.
+pub spec fn Meter.expires_in_time(self, position: Int, expires: Tick?, now: Int) -> Bool {
+  room = position + @design.capacity - @next
+  if room < 0 { return expires is some(tick) and tick <= now }
+  due = @due else return true
+  expires is some(tick) and tick <= due + room * @design.interval
+}
+
+// Whether the meter could get from `earlier` to here without going back on anything that it said.
+pub spec fn Meter.follows(self, earlier: Meter, now: Int) -> Bool {
+  @design == earlier.design
+    and @oldest >= earlier.oldest
+    and earlier.taken.is_prefix_of(@taken)
+    and every report: Report {
+      if earlier.stands_by(report, now) { @stands_by(report, now) }
+    }
+}
 
 pub fn Meter.new(design: Design) -> Meter { Meter { design } }
 
@@ -33,6 +69,8 @@ pub fn Meter.is_due(self, now: Tick) -> Bool { @due is some(due) and due <= now 
 // Numbers a new reading and keeps it. If the buffer is full, that pushes out the oldest.
 pub fn Meter.take_reading(edit self, value: Value, now: Tick) -> Report {
   require @is_due(now)
+  claim @taken == old @taken + [value] and @acknowledged == old @acknowledged
+  claim @follows(old self, now) and @stands_by(result, now)
 
   if @buffer.size == @design.capacity {
     @buffer.pop_front()
@@ -40,13 +78,18 @@ pub fn Meter.take_reading(edit self, value: Value, now: Tick) -> Report {
   }
 
   @buffer.push_back(value)
+  @taken = proof_only(@taken + [value])
   @next += 1
   @due = now + @design.interval
   @report(@next - 1)
 }
 
 // Takes no more readings, but goes on answering for those that it has.
-pub fn Meter.stop(edit self) { @due = none }
+pub fn Meter.stop(edit self) {
+  claim every now: Tick { @follows(old self, now) }
+
+  @due = none
+}
 
 // Says what's in the buffer. This is how collectors learn of gaps, and of readings pushed out.
 pub fn Meter.announce(self) -> Report {
@@ -54,6 +97,14 @@ pub fn Meter.announce(self) -> Report {
 }
 
 pub fn Meter.receive(edit self, request: Request) -> List<Report> {
+  claim every now: Tick { @follows(old self, now) }
+  claim every now: Tick {
+    every report in result { @stands_by(report, now) }
+  }
+
+  claim @acknowledged == old @acknowledged
+    or request is :acknowledge(before) and @acknowledged == @design.counter.position_of(before)
+
   counter = @design.counter
   match request {
     :acknowledge(before) => {
@@ -77,6 +128,10 @@ fn Meter.forget(edit self, before: Position) {
 
 // Returns the readings in this range that are still in the buffer.
 fn Meter.reports(self, first: Position, before: Position) -> List<Report> {
+  claim every now: Tick {
+    every report in result { @stands_by(report, now) }
+  }
+
   var reports = List<Report>()
   for position in max(first, @oldest)..min(before, @next) { reports.push(@report(position)) }
   reports
@@ -84,6 +139,7 @@ fn Meter.reports(self, first: Position, before: Position) -> List<Report> {
 
 fn Meter.report(self, position: Position) -> Report {
   require @oldest <= position < @next
+  claim every now: Tick { @stands_by(result, now) }
 
   // The buffer takes this many more readings before the one that pushes this one out.
   room = position + @design.capacity - @next
