@@ -28,9 +28,46 @@ pub type Collector {
   pub readonly disk: Ledger = Ledger(),
   pub readonly memory: Memory = Memory {},
 }
+  claim every position, _ in @memory.inbox { position >= @disk.floor }
 
 // What a round declared lost, and what it has to say to the meter and to every peer.
 pub data Round { losses: List<Position>, requests: List<Request>, summary: Summary }
+
+// Whether its disk has a copy that it got from the meter itself. Every copy starts as one of these.
+pub spec fn Collector.heard(self, position: Position) -> Bool {
+  @disk.fates.get(position) is some(:stored(_, heard_by)) and heard_by == @seat
+}
+
+// Whether it never got this reading from the meter, and never will.
+pub spec fn Collector.gave_up(self, position: Position) -> Bool {
+  position < @disk.floor and not @heard(position)
+}
+
+// Whether a summary that it sent at some time is still true.
+pub spec fn Collector.stands_by(self, summary: Summary) -> Bool {
+  summary.floor <= @disk.floor and every position: Position {
+    if summary.gives_up(position) { @gave_up(position) }
+  }
+}
+
+// Whether it could get from `earlier` to here without going back on anything that it said.
+pub spec fn Collector.follows(self, earlier: Collector) -> Bool {
+  @counter == earlier.counter
+    and @seat == earlier.seat
+    and @seats == earlier.seats
+    and @disk.floor >= earlier.disk.floor
+    and @disk.settled >= earlier.disk.settled
+    and (every position, fate in earlier.disk.fates { @disk.fates.get(position) == fate })
+    and every position: Position {
+      if earlier.gave_up(position) { @gave_up(position) }
+    }
+}
+
+pub spec fn Collector.has_peers_word(self, position: Position) -> Bool {
+  every peer in 0..@seats {
+    peer == @seat or @memory.summaries.get(peer) is some(summary) and summary.gives_up(position)
+  }
+}
 
 pub fn Collector.new(counter: Counter, seat: Seat, seats: Size) -> Collector {
   Collector { counter, seat, seats }
@@ -75,6 +112,10 @@ pub fn Collector.hear_peer(edit self, peer: Seat, gossip: Gossip) -> List<Gossip
 
 // Returns all that the disk has for a peer's gaps.
 fn Collector.shares(self, gaps: [Span]) -> List<Gossip> {
+  claim every gossip in result {
+    gossip is :share(position, fate) and @disk.fates.get(position) == fate
+  }
+
   var shares = List<Gossip>()
   for gap in gaps {
     for position in gap.first..gap.before {
@@ -91,6 +132,23 @@ fn Collector.learn_range(edit self, oldest: Position, next: Position) {
 }
 
 pub fn Collector.run_round(edit self) -> Round {
+  claim @follows(old self) and @stands_by(result.summary)
+  claim @disk.floor == max(old @disk.floor, old @memory.oldest)
+  claim @memory.inbox.is_empty() and @memory.oldest == old @memory.oldest
+  claim identical(@memory.summaries, old @memory.summaries)
+
+  // A new fate is a reading from the inbox, or a loss that every collector has agreed to.
+  claim every position, fate in @disk.fates {
+    (old @disk.fates).get(position) == fate or match fate {
+      :stored(value, heard_by) => heard_by == @seat and (old @memory.inbox).get(position) == value
+      :lost => position < @disk.floor and @has_peers_word(position)
+    }
+  }
+
+  claim every request in result.requests {
+    if request is :acknowledge(before) { @counter.position_of(before) == @disk.settled }
+  }
+
   @save()
   losses = @find_losses()
   for position in losses { @disk.record(position, :lost) }
@@ -98,6 +156,8 @@ pub fn Collector.run_round(edit self) -> Round {
 }
 
 fn Collector.save(edit self) {
+  claim @follows(old self)
+
   for position, value in @memory.inbox { @disk.record(position, :stored(value, heard_by: @seat)) }
 
   @memory.inbox.clear()
@@ -106,6 +166,8 @@ fn Collector.save(edit self) {
 
 // Returns the readings that this collector and all of its peers have given up.
 fn Collector.find_losses(self) -> List<Position> {
+  claim every position in result { position < @disk.floor and @has_peers_word(position) }
+
   var losses = List<Position>()
   for position in @disk.settled..min(@disk.floor, @disk.settled + window) {
     if not @disk.fates.has(position) and @peers_gave_up(position) { losses.push(position) }
@@ -115,6 +177,8 @@ fn Collector.find_losses(self) -> List<Position> {
 }
 
 fn Collector.peers_gave_up(self, position: Position) -> Bool {
+  claim result == @has_peers_word(position)
+
   for peer in 0..@seats {
     if peer == @seat { continue }
     summary = @memory.summaries.get(peer) else return false

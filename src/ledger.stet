@@ -13,6 +13,13 @@ pub fn Ledger.new() -> Ledger { Ledger {} }
 
 // Writes a reading's fate, unless it has one already.
 pub fn Ledger.record(edit self, position: Position, fate: Fate) {
+  claim @fates.get(position) == some((old @fates).get(position) else fate)
+  claim every other: Position {
+    other == position or @fates.get(other) == (old @fates).get(other)
+  }
+
+  claim @floor == old @floor and @settled >= old @settled
+
   if @fates.has(position) { return }
   @fates[position] = fate
   while @fates.has(@settled) { @settled += 1 }
@@ -20,8 +27,14 @@ pub fn Ledger.record(edit self, position: Position, fate: Fate) {
 
 pub fn Ledger.raise_floor(edit self, floor: Position) { @floor = max(@floor, floor) }
 
+pub spec fn Ledger.lacks(self, span: Span) -> Bool {
+  every position in span.first..span.before { not @fates.has(position) }
+}
+
 // Returns the runs of positions in this span that have no fate, in order.
 pub fn Ledger.gaps(self, span: Span) -> List<Span> {
+  claim every gap in result { @lacks(gap) }
+
   var gaps = List<Span>(), position = span.first
   while position < span.before {
     first = position
