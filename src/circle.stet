@@ -3,9 +3,11 @@
 //
 // A circle chooses nothing. Its caller says who acts or crashes next, and may deliver a packet at
 // any time, any number of times or never. The one thing that a caller can't do is make a packet up.
+part proofs/circle
+
 import ./collector { Collector }
 import ./counter { Position }
-import ./messages { Gossip, Report, Request, Seat, Tick, Value }
+import ./messages { Fate, Gossip, Report, Request, Seat, Tick, Value }
 import ./meter { Count, Design, Meter }
 
 pub type Packet =
@@ -24,6 +26,10 @@ pub type Circle {
   pub readonly sent: Size = 0,  // How many packets have been sent, and so the next one's id.
   pub readonly now: Tick = 0,
 }
+  claim is_seated(@meter, @collectors)
+  claim every collector in @collectors { knows_only_truth(@meter, @collectors, collector) }
+  claim every _, packet in @in_flight { is_true(@meter, @collectors, @now, packet) }
+  claim any collector in @collectors { @meter.acknowledged <= collector.disk.settled }
 
 pub fn Circle.new(design: Design, seats: Count) -> Circle {
   Circle {
@@ -101,10 +107,16 @@ pub fn Circle.deliver(edit self, id: PacketId) {
 pub fn Circle.discard(edit self, id: PacketId) { _ = @in_flight.swap_remove(id) }
 
 fn Circle.broadcast(edit self, report: Report) {
+  proved require @meter.stands_by(report, @now)
+  claim identical(self, Circle { ..old self, in_flight: @in_flight, sent: @sent })
+
   for seat in 0..@collectors.size { @send(:report(to: seat, report)) }
 }
 
 fn Circle.send(edit self, packet: Packet) {
+  proved require is_true(@meter, @collectors, @now, packet)
+  claim identical(self, Circle { ..old self, in_flight: @in_flight, sent: @sent })
+
   @in_flight[@sent] = packet
   @sent += 1
 }
