@@ -3,7 +3,7 @@
 //
 // A circle chooses nothing. Its caller says who acts or crashes next, and may deliver a packet at
 // any time, any number of times or never. The one thing that a caller can't do is make a packet up.
-part proofs/circle
+part guarantees, proofs/circle
 
 import ./collector { Collector }
 import ./counter { Position }
@@ -26,6 +26,23 @@ pub type Circle {
   pub readonly sent: Size = 0,  // How many packets have been sent, and so the next one's id.
   pub readonly now: Tick = 0,
 }
+  // Once a reading has left the buffer and no collector has it, none ever gets it.
+  claim every method {
+    every position in 0..old @meter.oldest {
+      is_held(old @collectors, position) or not is_held(@collectors, position)
+    }
+  }
+
+  // No fate is ever changed or forgotten.
+  claim every method {
+    @collectors.size == old @collectors.size and every seat, earlier in old @collectors {
+      every position, fate in earlier.disk.fates {
+        @collectors[seat].disk.fates.get(position) == fate
+      }
+    }
+  }
+
+  // The rules in guarantees.stet follow from these.
   claim is_seated(@meter, @collectors)
   claim every collector in @collectors { knows_only_truth(@meter, @collectors, collector) }
   claim every _, packet in @in_flight { is_true(@meter, @collectors, @now, packet) }
@@ -40,6 +57,10 @@ pub fn Circle.new(design: Design, seats: Count) -> Circle {
 
 // What the collectors' disks say of a reading.
 pub fn Circle.verdict(self, position: Position) -> Verdict {
+  claim (result is :delivered(_)) == is_stored(@collectors, position)
+  claim (result == :lost) == is_declared_lost(@collectors, position)
+  claim if result is :delivered(value) { @meter.took(position, value) }
+
   for collector in @collectors {
     match collector.disk.fates.get(position) {
       some(:stored(value, _)) => return :delivered(value)
