@@ -3,7 +3,7 @@
 // All of a meter's state is in memory that survives a crash, and is written before anything is
 // sent. So a restart never reuses a number, and a crash only means that the meter is silent for a
 // while.
-import ./counter { Counter, CounterSize, Position }
+import ./counter { Counter, Position }
 import ./messages { Reading, Report, Request, Tick, Value }
 
 pub type Count = Int where 1 <= it <= 1_000_000_000

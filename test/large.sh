@@ -1,0 +1,39 @@
+#!/bin/sh
+# Runs the built program, $PROGRAM, at size, and checks that its outputs agree with each other.
+set -eu
+
+# Prints the numbers of readings taken, delivered, lost and pending.
+from_totals() { awk '$1 == "all" { print $2, $3, $4, $5 }' "$1"; }
+from_chart() {
+  awk '$1 ~ /^[0-9]+:[0-9]+$/ {
+    n += length($2); d += gsub(/\./, "", $2); l += gsub(/X/, "", $2); p += gsub(/\?/, "", $2)
+  } END { print n, d, l, p }' "$1"
+}
+from_csv() {
+  awk -F, 'NR > 1 { n[$4]++ } END { print NR - 1, n["delivered"] + 0, n["lost"] + 0, n["pending"] + 0 }' "$1"
+}
+
+check() {
+  "$PROGRAM" "$@" > report
+  "$PROGRAM" "$@" --csv > csv
+  echo "$*: $(from_totals report)"
+  test "$(from_chart report)" = "$(from_totals report)"
+  test "$(from_csv csv)" = "$(from_totals report)"
+}
+
+# A 16-bit counter wraps twice.
+check --meters 1 --wrap 65536 --ticks 1000000
+grep -q '^m0,2,0,' csv
+grep -Eq '^all .* 0$' report
+
+check --meters 1000 --collectors 100 --overlap 3 --snapshot
+
+# Outages of thousands of readings.
+check --ticks 200000 --downtime 50000 --crash 0.005
+grep -Eq '^all .* 0$' report
+
+# Every reading that the trace declares lost is lost in the result, and no other is.
+"$PROGRAM" --ticks 20000 --trace | awk '$3 == "declares" { print $4, $5 }' | sort -u > declared
+"$PROGRAM" --ticks 20000 --csv | awk -F, '$4 == "lost" { print $1, $2 ":" $3 }' | sort > lost
+test -s lost
+cmp declared lost
