@@ -17,3 +17,14 @@
    before the counter wrapped never fills a gap after it.
 5. Once the faults stop, every reading ends up delivered or lost, and the collectors agree on which.
 6. The same options and seed give the same run.
+
+## Other rules that a user would notice
+- Meter m is heard by collectors m, m + 1 and so on, around the ring of collectors.
+- A meter that's down takes no readings and uses no numbers, so its downtime leaves no gap.
+- A packet that reaches a node that's down is gone.
+- On any one tick, meters take their readings before packets arrive. So a copy that arrives on the
+  tick at which its reading is pushed out is too late.
+- When the faults stop, every node that's down restarts at once. Packets under way keep their
+  delays, and the run doesn't wait for them once all is settled.
+- A collector asks about at most 256 positions in a round, oldest first.
+- A wrong option exits with 2. Lost readings are a result and not an error, so they exit with 0.
