@@ -1,5 +1,6 @@
 import ./audit { Audit }
 import ./circle { Verdict }
+import ./collector { Memory }
 import ./counter { Counter }
 
 // Three meters take 30 readings each, and nothing goes wrong.
@@ -71,6 +72,73 @@ test "a collector's crash wipes its memory of every meter, and nobody else's" {
   simulation.wipe_memory(1)
   expect simulation.circles.map(circle => circle.collectors.map(each => each.memory.inbox.size))
     == [[1, 0], [0, 1], [1, 1], [1, 1], [1, 0]]
+}
+
+test "in a run, a crash costs a collector its memory, and a meter nothing but time" (seed: u64) {
+  setup = Setup { ..calm, meters: 4, faults: storm, crash: 10.0, downtime: 5, seed }
+  var simulation = Simulation(setup), down = Set<Node>()
+  for _ in 0..setup.ticks {
+    earlier = simulation.circles
+    simulation.step()
+    for event in simulation.events {
+      if event is :crashed(node) { down.add(node) }
+      if event is :restarted(node) { _ = down.swap_remove(node) }
+    }
+
+    for meter, circle in simulation.circles {
+      if down.has(:meter(meter)) {
+        expect circle.meter.next == earlier[meter].meter.next
+        expect circle.meter.buffer == earlier[meter].meter.buffer
+      }
+
+      for seat, collector in circle.collectors {
+        before = earlier[meter].collectors[seat]
+        if down.has(:collector((meter + seat) % 3)) {
+          expect collector.memory == Memory {} and collector.disk == before.disk
+        } else {
+          expect collector.memory.next >= before.memory.next
+        }
+      }
+    }
+  }
+}
+
+test "in a run, a reading that arrived is lost if a crash comes before it's saved" {
+  // Each copy arrives a tick after it's sent, and is pushed out long before it could be asked for.
+  design = Design { ..calm.design, capacity: 1, interval: 2 }
+  setup = Setup { ..calm, meters: 1, overlap: 1, design, round: 10, crash: 5.0, downtime: 1 }
+  var simulation = Simulation(setup), unsaved = List<Position>(), wiped = List<Position>()
+  for _ in 0..setup.ticks {
+    simulation.step()
+    if simulation.events.has(:crashed(:collector(0))) { wiped.extend(unsaved) }
+    unsaved = simulation.circles[0].collectors[0].memory.inbox.keys()
+  }
+
+  verdicts = audited(setup).verdicts()
+  expect not wiped.is_empty() and wiped.all(position => verdicts[position] == :lost)
+}
+
+test "every node crashes about as often as it's told to, and for 1 to `downtime` ticks" {
+  setup = Setup { ..calm, ticks: 2500, crash: 10.0, downtime: 4 }
+  var simulation = Simulation(setup), since = Map<Node, Int>(), outages = Map<Node, List<Int>>()
+  for now in 0..setup.ticks {
+    simulation.step()
+    for event in simulation.events {
+      if event is :crashed(node) { since[node] = now }
+      if event is :restarted(node) {
+        crashed = since.swap_remove(node) else panic("only a node that's down restarts")
+        outages.get_or_insert(node, []).push(now - crashed)
+      }
+    }
+  }
+
+  // A node is up for 10 ticks and down for 2.5 on average, so it has about 200 outages.
+  expect outages.size == 6
+  for _, lengths in outages {
+    expect 165 < lengths.size < 235 and Set.of(lengths) == Set.of([1, 2, 3, 4])
+  }
+
+  expect simulation.crashes == outages.values().sum(lengths => lengths.size) + since.size
 }
 
 test "a seed always gives the same run, and another seed gives another" {
