@@ -1,5 +1,6 @@
 // These tests run the real main on a simulated machine.
 import server/scenarios { CommandResult, run_command }
+import ./audit { Audit }
 
 fn with_tool(scene: fn()) { scenarios.run(main, autostart: false, scene) }
 
@@ -69,6 +70,98 @@ test "the trace tells how a reading was lost, and ends with the same report" wit
     expect output.contains("gaps 0:0..1:0, floor 0:1\n   12  c0 declares m0 0:0 lost\n")
     expect output.contains("   17  c0 > c1  for m0, share 0:0 lost\n")
   })
+}
+
+// No two options have the same value here, and none has its default.
+const unusual = "--meters 2 --collectors 5 --overlap 3 --wrap 11 --buffer 6 --interval 7 --round 9"
+  + " --ticks 200 --loss 21 --repeat 13 --delay 8 --stragglers 17 --crash 1.5 --downtime 19"
+  + " --seed 23"
+
+fn setup_of(arguments: Str) -> Setup {
+  cli.parse<Options>("gaps", arguments.words().list()).setup()
+}
+
+test "each option sets its own part of the run" {
+  expect setup_of(unusual) == Setup {
+    meters: 2,
+    collectors: 5,
+    overlap: 3,
+    design: Design { counter: Counter { size: 11 }, capacity: 6, interval: 7 },
+    round: 9,
+    ticks: 200,
+    // A lap is 11 readings, 7 ticks apart, and a straggler waits for up to two.
+    faults: Faults { loss: 21.0, repeat: 13.0, delay: 8, stragglers: 17.0, straggler_delay: 154 },
+    crash: 1.5,
+    downtime: 19,
+    seed: 23,
+  }
+}
+
+test "changing any one option changes what the command prints" with scenarios {
+  with_tool(() => {
+    usual = run_command("--ticks 100 --csv").stdout
+    words = unusual.words().list()
+    for option in words.chunks(2) {
+      result = run_command("--ticks 100 --csv {option.join(" ")}")
+      expect result.exit_code == 0 and result.stdout != usual
+    }
+  })
+}
+
+test "the example in the README is what the defaults give" with scenarios {
+  report = """
+    Readings by lap:number, where . is delivered, X is lost and ? is pending
+
+    m0, heard by c0 c1
+      0:0  .........X..................XXXX  lost 9, 28-31
+      1:0  X.............................X.  lost 0, 30
+      2:0  .......
+
+    m1, heard by c1 c2
+      0:0  ................................
+      1:0  ................X.....            lost 16
+
+    meter  taken  delivered  lost  pending
+    m0        71         64     7        0
+    m1        54         53     1        0
+    all      125        117     8        0
+
+    Settled after 410 ticks and 15 crashes, with seed 1.
+    Packets: 1745 sent, 531 dropped, 105 repeated, 47 held back.
+
+    """
+  with_tool(() => {
+    expect run_command("--meters 2 --ticks 400") == CommandResult { stdout: report }
+  })
+}
+
+// Counts the copies in this step that reached a collector whose gap has their number, a lap later.
+fn Simulation.count_lookalikes(self) -> Int {
+  @events.count(event => {
+    event is :packet(meter, :report(to, :reading(reading)), :arrived) and {
+      collector = @circles[meter].collectors[to]
+      wrap = @setup.design.counter.size
+      a_lap_later = (reading.stamp.lap + 1) * wrap + reading.stamp.number
+      a_lap_later < collector.memory.next
+        and not collector.memory.inbox.has(a_lap_later)
+        and not collector.disk.fates.has(a_lap_later)
+    }
+  })
+}
+
+test "stragglers do reach their number's gap a lap later, and never fill it" {
+  // With a buffer that's longer than a lap they haven't expired, so only the lap tells them apart.
+  buffer = each(4, 100)
+  var simulation = Simulation(setup_of("--meters 1 --buffer {buffer} --stragglers 30"))
+  var audit = Audit(), lookalikes = 0
+  while not simulation.is_over() {
+    simulation.step()
+    lookalikes += simulation.count_lookalikes()
+    audit.check(simulation.circles[0])
+  }
+
+  audit.check_end(simulation.circles[0])
+  expect lookalikes > 0
 }
 
 fn refusal(message: Str) -> CommandResult {
