@@ -56,6 +56,25 @@ test "the CSV has a line for each reading, with a value only if it was delivered
   })
 }
 
+test "in a snapshot, the CSV names only the collectors that have a reading" with scenarios {
+  // The first copies reach c1 alone, since c0 is down and the one for c2 is dropped.
+  options = "--csv --meters 2 --ticks 6 --crash 10 --downtime 3"
+  with_tool(() => {
+    expect run_command("{options} --snapshot").stdout.lines()[1..] == [
+      "m0,0,0,delivered,2716,c1",
+      "m0,0,1,pending,,",
+      "m1,0,0,delivered,8174,c1",
+      "m1,0,1,pending,,",
+    ]
+    expect run_command(options).stdout.lines()[1..] == [
+      "m0,0,0,delivered,2716,c0 c1",
+      "m0,0,1,delivered,8975,c0 c1",
+      "m1,0,0,delivered,8174,c1 c2",
+      "m1,0,1,delivered,800,c1 c2",
+    ]
+  })
+}
+
 test "the trace tells how a reading was lost, and ends with the same report" with scenarios {
   options = "--meters 1 --wrap 2 --buffer 1 --ticks 6 --loss 100 --crash 0"
   with_tool(() => {
