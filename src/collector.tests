@@ -24,6 +24,14 @@ test "it learns of a missing last reading from the meter's announcement" {
     == [:acknowledge(before: at(0, 0)), :resend(first: at(0, 0), before: at(0, 1))]
 }
 
+test "a round asks about the oldest 256 positions" {
+  var collector = collector_at(0)
+  collector.hear_meter(:holding(oldest: at(0, 0), next: at(100, 0)), 0)
+  round = collector.run_round()
+  expect round.requests[1..] == [:resend(first: at(0, 0), before: at(64, 0))]
+  expect round.summary.gaps == [Span { first: 0, before: 256 }]
+}
+
 test "a crash loses what wasn't saved, and that's never acknowledged" {
   var collector = collector_at(0)
   collector.hear(at(0, 0), 7)

@@ -15,6 +15,18 @@ test "it drops about as many packets as it's told to, and counts them" {
   expect 650 < arrived.size < 750 and network.traffic.dropped == 1000 - arrived.size
 }
 
+test "it repeats about as many packets as it's told to, and counts them" {
+  var network = Network(Faults { repeat: 20.0 }, random.new(1))
+  extra = network.send_many().size - 1000
+  expect 160 < extra < 240 and network.traffic == Traffic { sent: 1000, repeated: extra }
+}
+
+test "it holds back about as many packets as it's told to, and counts them" {
+  var network = Network(Faults { stragglers: 20.0, straggler_delay: 9 }, random.new(1))
+  late = network.send_many().count(((tick, _)) => tick > 1)
+  expect 160 < late < 240 and network.traffic == Traffic { sent: 1000, held_back: late }
+}
+
 test "delays cover their whole range, and stragglers go beyond it" {
   stragglers = each(0.0, 50.0)
   var network = Network(Faults { delay: 5, stragglers, straggler_delay: 20 }, random.new(1))

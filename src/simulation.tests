@@ -149,6 +149,49 @@ test "a seed always gives the same run, and another seed gives another" {
   expect audited(Setup { ..setup, seed: 2 }).verdicts() != first.verdicts()
 }
 
+test "the seed decides the network's faults and the crashes, each by itself" {
+  setup = each(Setup { ..calm, faults: storm }, Setup { ..calm, crash: 5.0 })
+  expect audited(setup).network.traffic != audited(Setup { ..setup, seed: 2 }).network.traffic
+}
+
+test "the events tell of each push and each loss, and of no others" (seed: u64) {
+  var simulation = Simulation(Setup { ..calm, faults: storm, crash: 2.0, seed })
+  while not simulation.is_over() {
+    earlier = simulation.circles
+    simulation.step()
+    for meter, circle in simulation.circles {
+      before = earlier[meter].meter
+      is_pushed = before.buffer.size == 3 and circle.meter.next > before.next
+      expect simulation.events.filter(event => event is :pushed_out(of, _) and of == meter)
+        == if is_pushed { [Event.pushed_out(meter, position: before.oldest)] } else { [] }
+
+      // A collector may also be told of a loss by a peer, which isn't a declaration.
+      for seat, collector in circle.collectors {
+        by = Node.collector((meter + seat) % 3)
+        for position in 0..circle.meter.next {
+          is_new = collector.disk.fates.get(position) is some(:lost)
+            and not earlier[meter].collectors[seat].disk.fates.has(position)
+          told = Packet.gossip(sender: 1 - seat, to: seat, gossip: :share(position, :lost))
+          expect simulation.events.has(:declared_lost(by, meter, position))
+            == (is_new and not simulation.events.has(:packet(meter, told, :arrived)))
+        }
+      }
+    }
+  }
+}
+
+test "a packet is let go once its last copy has arrived" {
+  var simulation = audited(Setup { ..calm, faults: storm, crash: 2.0 })
+  for _ in 0..50 { simulation.step() }
+
+  // The network is mended, so all that's left is what was sent on the last tick.
+  earlier = simulation.circles
+  simulation.step()
+  for meter, circle in simulation.circles {
+    expect circle.in_flight.keys().all(id => id >= earlier[meter].sent)
+  }
+}
+
 test "a node neither hears nor speaks between its crash and its restart" (seed: u64) {
   setup = Setup { ..calm, faults: Faults { loss: 50.0 }, crash: 5.0, seed }
   var simulation = Simulation(setup), down = Set<Node>()

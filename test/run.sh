@@ -19,3 +19,9 @@ code=0
 "$PROGRAM" --meters 0 2> err || code=$?
 test $code = 2
 grep -q -- '--meters must be' err
+
+# Output that can't be written is an error.
+code=0
+"$PROGRAM" > /dev/full 2> err || code=$?
+test $code = 1
+grep -q 'the output is incomplete' err
