@@ -95,6 +95,14 @@ pub fn Circle.announce(edit self) { @broadcast(@meter.announce()) }
 pub fn Circle.run_round(edit self, seat: Seat) -> ignorable List<Position> {
   require seat < @collectors.size
 
+  prove every position in 0..@meter.oldest {
+    if not @meter.has_outrun(position) {
+      any collector in @collectors { collector.heard(position) }
+    }
+  } by {
+    what_left_early_was_heard(self, position)
+  }
+
   round = @collectors[seat].run_round()
   for request in round.requests { @send(:request(sender: seat, request)) }
   for peer in 0..@collectors.size {

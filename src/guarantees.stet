@@ -33,6 +33,11 @@ pub proof fn nobody_has_a_lost_reading(circle: Circle, position: Position) {
   claim position < circle.meter.oldest and not is_held(circle.collectors, position)
 }
 
+pub proof fn only_a_full_buffer_loses_a_reading(circle: Circle, position: Position) {
+  require is_declared_lost(circle.collectors, position)
+  claim circle.meter.next - position > circle.meter.design.capacity
+}
+
 // A position includes the lap, so no reading from another lap can be stored in this one's place.
 pub proof fn what_is_stored_is_what_was_taken(circle: Circle, position: Position) {
   claim every collector in circle.collectors {

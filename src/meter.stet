@@ -33,6 +33,9 @@ pub spec fn Meter.took(self, position: Int, value: Value) -> Bool {
   0 <= position < @taken.size and @taken[position] == value
 }
 
+// Whether it has taken a bufferful of readings since this one, which would push it out.
+pub spec fn Meter.has_outrun(self, position: Int) -> Bool { position < @next - @design.capacity }
+
 // Whether a report that the meter sent at some time is still true.
 pub spec fn Meter.stands_by(self, report: Report, now: Int) -> Bool {
   match report {

@@ -22,7 +22,8 @@ spec fn is_true_fate(
     :stored(value, heard_by) => meter.took(position, value)
       and heard_by < collectors.size
       and collectors[heard_by].heard(position)
-    :lost => every collector in collectors { collector.gave_up(position) }
+    :lost => meter.has_outrun(position)
+      and every collector in collectors { collector.gave_up(position) }
   }
 }
 
@@ -51,4 +52,11 @@ spec fn is_true(meter: Meter, collectors: [Collector], now: Int, packet: Packet)
         :share(position, fate) => is_true_fate(meter, collectors, position, fate)
       }
   }
+}
+
+// A reading that left the buffer with room to spare was acknowledged, so some collector heard it,
+// and that one will never give it up.
+proof fn what_left_early_was_heard(circle: Circle, position: Position) {
+  require position < circle.meter.oldest and not circle.meter.has_outrun(position)
+  claim any collector in circle.collectors { collector.heard(position) }
 }
