@@ -5,7 +5,7 @@
 // any time, any number of times or never. The one thing that a caller can't do is make a packet up.
 part guarantees, proofs/circle
 
-import ./collector { Collector }
+import ./collector { Collector, Memory }
 import ./counter { Position }
 import ./messages { Fate, Gossip, Report, Request, Seat, Tick, Value }
 import ./meter { Count, Design, Meter }
@@ -38,6 +38,17 @@ pub type Circle {
     @collectors.size == old @collectors.size and every seat, earlier in old @collectors {
       every position, fate in earlier.disk.fates {
         @collectors[seat].disk.fates.get(position) == fate
+      }
+    }
+  }
+
+  // What a collector has heard stays in its memory until it's on its disk, or until a crash wipes
+  // all of that memory.
+  claim every method {
+    every seat, earlier in old @collectors {
+      collector = @collectors[seat]
+      collector.memory == Memory {} or every position, _ in earlier.memory.inbox {
+        collector.memory.inbox.has(position) or collector.disk.fates.has(position)
       }
     }
   }
@@ -83,6 +94,15 @@ pub fn Circle.tick(edit self) { @now += 1 }
 pub fn Circle.take_reading(edit self, value: Value) {
   require @meter.is_due(@now)
 
+  // Every collector is sent a copy, which has as long to arrive as the buffer takes to fill.
+  claim @meter.took(old @meter.next, value) and every seat in 0..@collectors.size {
+    @in_flight.get(old @sent + seat) is some(:report(to, :reading(reading)))
+      and to == seat
+      and @meter.design.counter.position_of(reading.stamp) == old @meter.next
+      and reading.expires is some(tick)
+      and tick == @now + @meter.design.capacity * @meter.design.interval
+  }
+
   report = @meter.take_reading(value, @now)
   @broadcast(report)
 }
@@ -95,6 +115,9 @@ pub fn Circle.announce(edit self) { @broadcast(@meter.announce()) }
 pub fn Circle.run_round(edit self, seat: Seat) -> ignorable List<Position> {
   require seat < @collectors.size
 
+  // All that the collector had in memory is saved, and so delivered.
+  claim every position, _ in old @collectors[seat].memory.inbox { is_stored(@collectors, position) }
+
   prove every position in 0..@meter.oldest {
     if not @meter.has_outrun(position) {
       any collector in @collectors { collector.heard(position) }
@@ -103,7 +126,15 @@ pub fn Circle.run_round(edit self, seat: Seat) -> ignorable List<Position> {
     what_left_early_was_heard(self, position)
   }
 
+  prove every position, _ in @collectors[seat].memory.inbox {
+    @collectors[seat].disk.fates.get(position) is not some(:lost)
+  }
+
   round = @collectors[seat].run_round()
+  prove every position, _ in old @collectors[seat].memory.inbox {
+    @collectors[seat].disk.fates.get(position) is some(:stored(_, _))
+  }
+
   for request in round.requests { @send(:request(sender: seat, request)) }
   for peer in 0..@collectors.size {
     if peer != seat {
@@ -124,8 +155,17 @@ pub fn Circle.crash(edit self, seat: Seat) {
 pub fn Circle.deliver(edit self, id: PacketId) {
   require @in_flight.has(id)
 
+  // A copy that arrives in time is kept, unless its reading is on a disk already.
+  claim if old @in_flight[id] is :report(to, :reading(reading)) and reading.is_in_time(@now) {
+    position = @meter.design.counter.position_of(reading.stamp)
+    @collectors[to].memory.inbox.has(position) or is_stored(@collectors, position)
+  }
+
   match @in_flight[id] {
-    :report(to, report) => @collectors[to].hear_meter(report, @now)
+    :report(to, report) => {
+      proof a_timely_copy_is_wanted(self, to, report)
+      @collectors[to].hear_meter(report, @now)
+    }
     :request(_, request) => for report in @meter.receive(request) { @broadcast(report) }
     :gossip(sender, to, gossip) => for reply in @collectors[to].hear_peer(sender, gossip) {
       @send(:gossip(sender: to, to: sender, gossip: reply))
@@ -138,6 +178,9 @@ pub fn Circle.discard(edit self, id: PacketId) { _ = @in_flight.swap_remove(id) 
 fn Circle.broadcast(edit self, report: Report) {
   proved require @meter.stands_by(report, @now)
   claim identical(self, Circle { ..old self, in_flight: @in_flight, sent: @sent })
+  claim @sent == old @sent + @collectors.size and every seat in 0..@collectors.size {
+    @in_flight.get(old @sent + seat) == :report(to: seat, report)
+  }
 
   for seat in 0..@collectors.size { @send(:report(to: seat, report)) }
 }

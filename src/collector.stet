@@ -134,6 +134,10 @@ fn Collector.learn_range(edit self, oldest: Position, next: Position) {
 pub fn Collector.run_round(edit self) -> Round {
   claim @follows(old self) and @stands_by(result.summary)
   claim @disk.floor == max(old @disk.floor, old @memory.oldest)
+  claim every position, _ in old @memory.inbox {
+    (old @disk.fates).has(position) or @heard(position)
+  }
+
   claim @memory.inbox.is_empty() and @memory.oldest == old @memory.oldest
   claim identical(@memory.summaries, old @memory.summaries)
 
@@ -157,6 +161,9 @@ pub fn Collector.run_round(edit self) -> Round {
 
 fn Collector.save(edit self) {
   claim @follows(old self)
+  claim every position, _ in old @memory.inbox {
+    (old @disk.fates).has(position) or @heard(position)
+  }
 
   for position, value in @memory.inbox { @disk.record(position, :stored(value, heard_by: @seat)) }
 

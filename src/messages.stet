@@ -26,6 +26,10 @@ pub data Reading {
   expires: Tick?,
 }
 
+pub spec fn Reading.is_in_time(self, now: Int) -> Bool {
+  if @expires is some(tick) { now < tick } else { true }
+}
+
 // From a meter to every collector that hears it.
 pub type Report =
   | reading(Reading)

@@ -55,6 +55,16 @@ pub spec fn Meter.expires_in_time(self, position: Int, expires: Tick?, now: Int)
   expires is some(tick) and tick <= due + room * @design.interval
 }
 
+// Whether this is a copy of that reading, which stays good until the buffer could push it out.
+pub spec fn Meter.is_fresh_copy(self, report: Report, position: Int) -> Bool {
+  :reading(reading) = report else return false
+  @design.counter.position_of(reading.stamp) == position and match @due {
+    some(due) => reading.expires is some(tick)
+      and tick == due + (position + @design.capacity - @next) * @design.interval
+    none => reading.expires is none
+  }
+}
+
 // Whether the meter could get from `earlier` to here without going back on anything that it said.
 pub spec fn Meter.follows(self, earlier: Meter, now: Int) -> Bool {
   @design == earlier.design
@@ -74,6 +84,7 @@ pub fn Meter.take_reading(edit self, value: Value, now: Tick) -> Report {
   require @is_due(now)
   claim @taken == old @taken + [value] and @acknowledged == old @acknowledged
   claim @follows(old self, now) and @stands_by(result, now)
+  claim @due == now + @design.interval and @is_fresh_copy(result, old @next)
 
   if @buffer.size == @design.capacity {
     @buffer.pop_front()
@@ -143,6 +154,7 @@ fn Meter.reports(self, first: Position, before: Position) -> List<Report> {
 fn Meter.report(self, position: Position) -> Report {
   require @oldest <= position < @next
   claim every now: Tick { @stands_by(result, now) }
+  claim @is_fresh_copy(result, position)
 
   // The buffer takes this many more readings before the one that pushes this one out.
   room = position + @design.capacity - @next

@@ -60,3 +60,18 @@ proof fn what_left_early_was_heard(circle: Circle, position: Position) {
   require position < circle.meter.oldest and not circle.meter.has_outrun(position)
   claim any collector in circle.collectors { collector.heard(position) }
 }
+
+// A copy that's in time hasn't been pushed out, so it's only below a floor if it was acknowledged.
+proof fn a_timely_copy_is_wanted(circle: Circle, to: Seat, report: Report) {
+  require to < circle.collectors.size and circle.meter.stands_by(report, circle.now)
+  claim if report is :reading(reading) and reading.is_in_time(circle.now) {
+    position = circle.meter.design.counter.position_of(reading.stamp)
+    position >= circle.collectors[to].disk.floor or is_stored(circle.collectors, position)
+  }
+
+  :reading(reading) = report else return
+  position = circle.meter.design.counter.position_of(reading.stamp)
+  if reading.is_in_time(circle.now) and position < circle.meter.oldest {
+    what_left_early_was_heard(circle, position)
+  }
+}
