@@ -7,7 +7,7 @@
 // that's down or cut off may have the only copy, so the others wait for it, however long it takes.
 import ./counter { Counter, Position }
 import ./ledger { Ledger }
-import ./messages { Gossip, Reading, Report, Request, Seat, Span, Summary, Tick, Value }
+import ./messages { Gossip, Reading, Report, Request, Seat, Span, Summary, Tick, Value, is_in_gap }
 
 // How many positions a round looks at for gaps. The rest wait their turn, which keeps rounds cheap
 // and messages small after a long outage.
@@ -69,6 +69,11 @@ pub spec fn Collector.has_peers_word(self, position: Position) -> Bool {
   }
 }
 
+// Whether it knows of this reading, has no fate for it, and will look that far in a round.
+pub spec fn Collector.is_missing(self, position: Position) -> Bool {
+  not @disk.fates.has(position) and position < min(@memory.next, @disk.settled + window)
+}
+
 pub fn Collector.new(counter: Counter, seat: Seat, seats: Size) -> Collector {
   Collector { counter, seat, seats }
 }
@@ -95,6 +100,10 @@ fn has_expired(reading: Reading, now: Tick) -> Bool {
   reading.expires is some(expires) and expires <= now
 }
 
+pub spec fn has_share(replies: [Gossip], position: Int) -> Bool {
+  any gossip in replies { gossip is :share(shared, _) and shared == position }
+}
+
 // Returns the replies to that peer. A fate that's shared goes straight to the disk.
 pub fn Collector.hear_peer(edit self, peer: Seat, gossip: Gossip) -> List<Gossip> {
   match gossip {
@@ -116,9 +125,23 @@ fn Collector.shares(self, gaps: [Span]) -> List<Gossip> {
     gossip is :share(position, fate) and @disk.fates.get(position) == fate
   }
 
+  claim every position, _ in @disk.fates {
+    if is_in_gap(gaps, position) { has_share(result, position) }
+  }
+
   var shares = List<Gossip>()
-  for gap in gaps {
+  for at, gap in gaps {
+    invariant every known, _ in @disk.fates {
+      if is_in_gap(gaps[..at], known) { has_share(shares, known) }
+    }
+
     for position in gap.first..gap.before {
+      invariant every known, _ in @disk.fates {
+        if is_in_gap(gaps[..at], known) or gap.first <= known < position {
+          has_share(shares, known)
+        }
+      }
+
       if @disk.fates.get(position) is some(fate) { shares.push(:share(position, fate)) }
     }
   }
@@ -153,9 +176,34 @@ pub fn Collector.run_round(edit self) -> Round {
     if request is :acknowledge(before) { @counter.position_of(before) == @disk.settled }
   }
 
+  // No loss that they've all agreed to is left pending.
+  claim every position in 0..min(@disk.floor, old @disk.settled + window) {
+    if @has_peers_word(position) { @disk.fates.has(position) }
+  }
+
+  // It acknowledges, tells its peers of each gap, and asks the meter for each that it may hold.
+  claim result.requests.first() is some(:acknowledge(_)) and result.summary.floor == @disk.floor
+  claim every position: Position {
+    if @is_missing(position) { is_in_gap(result.summary.gaps, position) }
+  }
+
+  claim every position: Position {
+    if @is_missing(position) and position >= @disk.floor {
+      any request in result.requests { request.asks_for(@counter, position) }
+    }
+  }
+
   @save()
   losses = @find_losses()
-  for position in losses { @disk.record(position, :lost) }
+  spec saved = self
+  for at, position in losses {
+    invariant every done in losses[..at] { @disk.fates.has(done) }
+    invariant every known, _ in saved.disk.fates { @disk.fates.has(known) }
+
+    @disk.record(position, :lost)
+  }
+
+  prove every position: Position { @has_peers_word(position) == saved.has_peers_word(position) }
   Round { losses, requests: @requests(), summary: @summary() }
 }
 
@@ -174,6 +222,9 @@ fn Collector.save(edit self) {
 // Returns the readings that this collector and all of its peers have given up.
 fn Collector.find_losses(self) -> List<Position> {
   claim every position in result { position < @disk.floor and @has_peers_word(position) }
+  claim every position in 0..min(@disk.floor, @disk.settled + window) {
+    if @has_peers_word(position) { @disk.fates.has(position) or result.has(position) }
+  }
 
   var losses = List<Position>()
   for position in @disk.settled..min(@disk.floor, @disk.settled + window) {
@@ -201,6 +252,12 @@ fn Collector.summary(self) -> Summary {
 
 // Acknowledges all that's settled, and asks again for the gaps that the meter may still hold.
 fn Collector.requests(self) -> List<Request> {
+  claim every position: Position {
+    if @is_missing(position) and position >= @disk.floor {
+      any request in result { request.asks_for(@counter, position) }
+    }
+  }
+
   var requests: List<Request> = [:acknowledge(before: @counter.stamp(@disk.settled))]
   for gap in @gaps_from(max(@disk.settled, @disk.floor)) {
     requests.push(:resend(first: @counter.stamp(gap.first), before: @counter.stamp(gap.before)))

@@ -1,6 +1,6 @@
 // What a collector has on its disk about one meter. It survives a crash, and it only grows.
 import ./counter { Position }
-import ./messages { Fate, Span }
+import ./messages { Fate, Span, is_in_gap }
 
 pub type Ledger {
   pub readonly fates: Map<Position, Fate> = Map(),
@@ -8,6 +8,7 @@ pub type Ledger {
   pub readonly floor: Position = 0,    // The meter is known to hold nothing before this.
 }
   claim every position in 0..@settled { @fates.has(position) }
+  claim not @fates.has(@settled)
 
 pub fn Ledger.new() -> Ledger { Ledger {} }
 
@@ -34,6 +35,9 @@ pub spec fn Ledger.lacks(self, span: Span) -> Bool {
 // Returns the runs of positions in this span that have no fate, in order.
 pub fn Ledger.gaps(self, span: Span) -> List<Span> {
   claim every gap in result { @lacks(gap) }
+  claim every position in span.first..span.before {
+    @fates.has(position) or is_in_gap(result, position)
+  }
 
   var gaps = List<Span>(), position = span.first
   while position < span.before {

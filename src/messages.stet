@@ -1,6 +1,6 @@
 // What meters and collectors say to each other. Each message states a fact that stays true, so it
 // does no harm for one to arrive late or twice.
-import ./counter { Position, Stamp }
+import ./counter { Counter, Position, Stamp }
 
 pub type Tick = Int where it >= 0
 
@@ -40,12 +40,23 @@ pub type Request =
   | acknowledge(before: Stamp)  // Every earlier reading is stored or declared lost.
   | resend(first: Stamp, before: Stamp)
 
+pub spec fn Request.asks_for(self, counter: Counter, position: Int) -> Bool {
+  self is :resend(first, before)
+    and counter.position_of(first) <= position < counter.position_of(before)
+}
+
 // What a collector has, told by what it lacks. It also asks for those readings.
 pub data Summary { floor: Position, next: Position, gaps: List<Span> }
+
+pub spec fn is_in_gap(gaps: [Span], position: Int) -> Bool {
+  any gap in gaps { gap.first <= position < gap.before }
+}
 
 // A gap below a collector's floor is its promise that it never got that reading from the meter, and
 // will never accept it from the meter.
 pub fn Summary.gives_up(self, position: Position) -> Bool {
+  claim result == (position < @floor and is_in_gap(@gaps, position))
+
   position < @floor and @gaps.any(gap => gap.has(position))
 }
 

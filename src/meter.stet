@@ -119,6 +119,17 @@ pub fn Meter.receive(edit self, request: Request) -> List<Report> {
   claim @acknowledged == old @acknowledged
     or request is :acknowledge(before) and @acknowledged == @design.counter.position_of(before)
 
+  // It obeys an acknowledgment, and resends all that it's asked for and still has.
+  claim if request is :acknowledge(before) and @design.counter.position_of(before) <= @next {
+    @acknowledged == max(old @acknowledged, @design.counter.position_of(before))
+  }
+
+  claim every position in @oldest..@next {
+    if request.asks_for(@design.counter, position) {
+      any report in result { @is_fresh_copy(report, position) }
+    }
+  }
+
   counter = @design.counter
   match request {
     :acknowledge(before) => {
@@ -144,6 +155,10 @@ fn Meter.forget(edit self, before: Position) {
 fn Meter.reports(self, first: Position, before: Position) -> List<Report> {
   claim every now: Tick {
     every report in result { @stands_by(report, now) }
+  }
+
+  claim every position in max(first, @oldest)..min(before, @next) {
+    any report in result { @is_fresh_copy(report, position) }
   }
 
   var reports = List<Report>()
