@@ -3,11 +3,11 @@
 //
 // A circle chooses nothing. Its caller says who acts or crashes next, and may deliver a packet at
 // any time, any number of times or never. The one thing that a caller can't do is make a packet up.
-part guarantees, proofs/circle
+part guarantees, progress, proofs/circle
 
 import ./collector { Collector, Memory }
 import ./counter { Position }
-import ./messages { Fate, Gossip, Report, Request, Seat, Tick, Value }
+import ./messages { Fate, Gossip, Report, Request, Seat, Tick, Value, is_in_gap }
 import ./meter { Count, Design, Meter }
 
 pub type Packet =
@@ -161,19 +161,68 @@ pub fn Circle.deliver(edit self, id: PacketId) {
     @collectors[to].memory.inbox.has(position) or is_stored(@collectors, position)
   }
 
+  claim @continues(old self) and @has_only_replied(old @sent)
+  claim @has_acted_on(old @in_flight[id], old @sent)
+
   match @in_flight[id] {
     :report(to, report) => {
       proof a_timely_copy_is_wanted(self, to, report)
       @collectors[to].hear_meter(report, @now)
     }
-    :request(_, request) => for report in @meter.receive(request) { @broadcast(report) }
-    :gossip(sender, to, gossip) => for reply in @collectors[to].hear_peer(sender, gossip) {
-      @send(:gossip(sender: to, to: sender, gossip: reply))
+    :request(_, request) => {
+      proof nothing_untaken_is_settled(self)
+      reports = @meter.receive(request)
+      @broadcast_all(reports)
+    }
+    :gossip(sender, to, gossip) => {
+      replies = @collectors[to].hear_peer(sender, gossip)
+      @send_all(replies, sender: to, to: sender)
     }
   }
 }
 
 pub fn Circle.discard(edit self, id: PacketId) { _ = @in_flight.swap_remove(id) }
+
+fn Circle.broadcast_all(edit self, reports: [Report]) {
+  proved require every report in reports { @meter.stands_by(report, @now) }
+  claim identical(self, Circle { ..old self, in_flight: @in_flight, sent: @sent })
+  claim @keeps_packets(old self)
+  claim every id in old @sent..@sent {
+    @in_flight.get(id) is some(:report(_, report)) and reports.has(report)
+  }
+
+  claim every report in reports {
+    every seat in 0..@collectors.size { @has_sent_report(old @sent, seat, report) }
+  }
+
+  for at, report in reports {
+    invariant every done in reports[..at] {
+      every seat in 0..@collectors.size { @has_sent_report(old @sent, seat, done) }
+    }
+
+    spec before = self
+    @broadcast(report)
+    prove every seat in 0..@collectors.size { @has_sent_report(old @sent, seat, report) } by {
+      prove @in_flight.get(before.sent + seat) == :report(to: seat, report)
+    }
+  }
+}
+
+fn Circle.send_all(edit self, replies: [Gossip], sender: Seat, to: Seat) {
+  proved require every gossip in replies {
+    is_true(@meter, @collectors, @now, :gossip(sender, to, gossip))
+  }
+
+  claim identical(self, Circle { ..old self, in_flight: @in_flight, sent: @sent })
+  claim @keeps_packets(old self) and @sent == old @sent + replies.size
+  claim every id in old @sent..@sent {
+    @in_flight.get(id) == :gossip(sender, to, gossip: replies[id - old @sent])
+  }
+
+  claim every gossip in replies { @has_sent_gossip(old @sent, sender, to, gossip) }
+
+  for gossip in replies { @send(:gossip(sender, to, gossip)) }
+}
 
 fn Circle.broadcast(edit self, report: Report) {
   proved require @meter.stands_by(report, @now)
@@ -181,6 +230,8 @@ fn Circle.broadcast(edit self, report: Report) {
   claim @sent == old @sent + @collectors.size and every seat in 0..@collectors.size {
     @in_flight.get(old @sent + seat) == :report(to: seat, report)
   }
+
+  claim @keeps_packets(old self)
 
   for seat in 0..@collectors.size { @send(:report(to: seat, report)) }
 }

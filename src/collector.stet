@@ -63,6 +63,16 @@ pub spec fn Collector.follows(self, earlier: Collector) -> Bool {
     }
 }
 
+// Whether it still knows all that it knew then, as it does unless it has crashed.
+pub spec fn Collector.remembers(self, earlier: Collector) -> Bool {
+  @memory.oldest >= earlier.memory.oldest
+    and @memory.next >= earlier.memory.next
+    and (every position, _ in earlier.disk.fates { @disk.fates.has(position) })
+    and every position, _ in earlier.memory.inbox {
+      @memory.inbox.has(position) or @disk.fates.has(position)
+    }
+}
+
 pub spec fn Collector.has_peers_word(self, position: Position) -> Bool {
   every peer in 0..@seats {
     peer == @seat or @memory.summaries.get(peer) is some(summary) and summary.gives_up(position)

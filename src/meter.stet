@@ -124,6 +124,7 @@ pub fn Meter.receive(edit self, request: Request) -> List<Report> {
     @acknowledged == max(old @acknowledged, @design.counter.position_of(before))
   }
 
+  claim every report in result { report is :reading(_) }
   claim every position in @oldest..@next {
     if request.asks_for(@design.counter, position) {
       any report in result { @is_fresh_copy(report, position) }
