@@ -5,7 +5,7 @@
 // any time, any number of times or never. The one thing that a caller can't do is make a packet up.
 part guarantees, progress, proofs/circle
 
-import ./collector { Collector, Memory }
+import ./collector { Collector, Memory, Round }
 import ./counter { Position }
 import ./messages { Fate, Gossip, Report, Request, Seat, Tick, Value, is_in_gap }
 import ./meter { Count, Design, Meter }
@@ -117,6 +117,12 @@ pub fn Circle.run_round(edit self, seat: Seat) -> ignorable List<Position> {
 
   // All that the collector had in memory is saved, and so delivered.
   claim every position, _ in old @collectors[seat].memory.inbox { is_stored(@collectors, position) }
+  claim @collectors[seat].has_declared_losses(old @collectors[seat])
+  claim @collectors[seat].disk.floor >= old @collectors[seat].memory.oldest
+  claim @continues(old self) and @has_spoken(seat, old @sent)
+  claim every other, collector in @collectors {
+    identical(collector.memory.summaries, old @collectors[other].memory.summaries)
+  }
 
   prove every position in 0..@meter.oldest {
     if not @meter.has_outrun(position) {
@@ -135,13 +141,7 @@ pub fn Circle.run_round(edit self, seat: Seat) -> ignorable List<Position> {
     @collectors[seat].disk.fates.get(position) is some(:stored(_, _))
   }
 
-  for request in round.requests { @send(:request(sender: seat, request)) }
-  for peer in 0..@collectors.size {
-    if peer != seat {
-      @send(:gossip(sender: seat, to: peer, gossip: :summary(copy round.summary)))
-    }
-  }
-
+  @send_round(seat, round)
   round.losses
 }
 
@@ -182,6 +182,47 @@ pub fn Circle.deliver(edit self, id: PacketId) {
 }
 
 pub fn Circle.discard(edit self, id: PacketId) { _ = @in_flight.swap_remove(id) }
+
+fn Circle.send_round(edit self, seat: Seat, round: Round) {
+  proved require seat < @collectors.size and @collectors[seat].stands_by(round.summary)
+  proved require every request in round.requests {
+    is_true(@meter, @collectors, @now, :request(sender: seat, request))
+  }
+
+  claim identical(self, Circle { ..old self, in_flight: @in_flight, sent: @sent })
+  claim @keeps_packets(old self)
+  claim every request in round.requests { @has_sent_request(old @sent, seat, request) }
+  claim every peer in 0..@collectors.size {
+    peer == seat or @has_sent_gossip(old @sent, seat, peer, :summary(round.summary))
+  }
+
+  claim every id in old @sent..@sent {
+    match @in_flight.get(id) {
+      some(:request(_, _)) => true
+      some(:gossip(sender, _, :summary(summary))) => sender == seat and summary == round.summary
+      else => false
+    }
+  }
+
+  for at, request in round.requests {
+    invariant every done in round.requests[..at] { @has_sent_request(old @sent, seat, done) }
+
+    @send(:request(sender: seat, request))
+    prove @in_flight.get(@sent - 1) == :request(sender: seat, request)
+  }
+
+  for peer in 0..@collectors.size {
+    invariant every request in round.requests { @has_sent_request(old @sent, seat, request) }
+    invariant every done in 0..peer {
+      done == seat or @has_sent_gossip(old @sent, seat, done, :summary(round.summary))
+    }
+
+    if peer != seat {
+      @send(:gossip(sender: seat, to: peer, gossip: :summary(copy round.summary)))
+      prove @in_flight.get(@sent - 1) == :gossip(seat, peer, :summary(round.summary))
+    }
+  }
+}
 
 fn Circle.broadcast_all(edit self, reports: [Report]) {
   proved require every report in reports { @meter.stands_by(report, @now) }

@@ -84,6 +84,20 @@ pub spec fn Collector.is_missing(self, position: Position) -> Bool {
   not @disk.fates.has(position) and position < min(@memory.next, @disk.settled + window)
 }
 
+pub spec fn Collector.is_summed_up_by(self, summary: Summary) -> Bool {
+  summary.floor == @disk.floor and every position: Position {
+    if @is_missing(position) { is_in_gap(summary.gaps, position) }
+  }
+}
+
+// Whether it has a fate for each reading that it and its peers had all given up by `earlier`, as
+// far as a round looks.
+pub spec fn Collector.has_declared_losses(self, earlier: Collector) -> Bool {
+  every position in 0..min(earlier.memory.oldest, earlier.disk.settled + window) {
+    if earlier.has_peers_word(position) { @disk.fates.has(position) }
+  }
+}
+
 pub fn Collector.new(counter: Counter, seat: Seat, seats: Size) -> Collector {
   Collector { counter, seat, seats }
 }
@@ -172,7 +186,7 @@ pub fn Collector.run_round(edit self) -> Round {
   }
 
   claim @memory.inbox.is_empty() and @memory.oldest == old @memory.oldest
-  claim identical(@memory.summaries, old @memory.summaries)
+  claim identical(@memory.summaries, old @memory.summaries) and @memory.next == old @memory.next
 
   // A new fate is a reading from the inbox, or a loss that every collector has agreed to.
   claim every position, fate in @disk.fates {
@@ -187,16 +201,10 @@ pub fn Collector.run_round(edit self) -> Round {
   }
 
   // No loss that they've all agreed to is left pending.
-  claim every position in 0..min(@disk.floor, old @disk.settled + window) {
-    if @has_peers_word(position) { @disk.fates.has(position) }
-  }
+  claim @has_declared_losses(old self)
 
   // It acknowledges, tells its peers of each gap, and asks the meter for each that it may hold.
-  claim result.requests.first() is some(:acknowledge(_)) and result.summary.floor == @disk.floor
-  claim every position: Position {
-    if @is_missing(position) { is_in_gap(result.summary.gaps, position) }
-  }
-
+  claim result.requests.first() is some(:acknowledge(_)) and @is_summed_up_by(result.summary)
   claim every position: Position {
     if @is_missing(position) and position >= @disk.floor {
       any request in result.requests { request.asks_for(@counter, position) }

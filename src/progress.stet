@@ -24,6 +24,10 @@ pub spec fn Circle.has_sent_report(self, first: PacketId, to: Seat, report: Repo
   any id in first..@sent { @in_flight.get(id) == :report(to, report) }
 }
 
+pub spec fn Circle.has_sent_request(self, first: PacketId, sender: Seat, request: Request) -> Bool {
+  any id in first..@sent { @in_flight.get(id) == :request(sender, request) }
+}
+
 pub spec fn Circle.has_sent_gossip(
   self,
   first: PacketId,
@@ -78,5 +82,36 @@ pub spec fn Circle.has_acted_on(self, packet: Packet, first: PacketId) -> Bool {
 pub spec fn Circle.has_only_replied(self, first: PacketId) -> Bool {
   every id in first..@sent {
     @in_flight.get(id) is some(:report(_, :reading(_)) | :gossip(_, _, :share(_, _)))
+  }
+}
+
+// Whether the packets from `first` on are all that this collector has to say in a round.
+pub spec fn Circle.has_spoken(self, seat: Seat, first: PacketId) -> Bool {
+  seat < @collectors.size and {
+    collector = @collectors[seat]
+    counter = @meter.design.counter
+    (any id in first..@sent {
+      @in_flight.get(id) is some(:request(_, :acknowledge(before)))
+        and counter.position_of(before) == collector.disk.settled
+    })
+      and (every position: Position {
+        if collector.is_missing(position) and position >= collector.disk.floor {
+          any id in first..@sent {
+            @in_flight.get(id) is some(:request(_, request)) and request.asks_for(counter, position)
+          }
+        }
+      })
+      and (every peer in 0..@collectors.size {
+        peer == seat
+          or any id in first..@sent { @in_flight.get(id) is some(:gossip(_, to, _)) and to == peer }
+      })
+      and every id in first..@sent {
+        match @in_flight.get(id) {
+          some(:request(_, _)) => true
+          some(:gossip(sender, _, :summary(summary))) =>
+            sender == seat and collector.is_summed_up_by(summary)
+          else => false
+        }
+      }
   }
 }
