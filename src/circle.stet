@@ -116,7 +116,10 @@ pub fn Circle.run_round(edit self, seat: Seat) -> ignorable List<Position> {
   require seat < @collectors.size
 
   // All that the collector had in memory is saved, and so delivered.
-  claim every position, _ in old @collectors[seat].memory.inbox { is_stored(@collectors, position) }
+  claim every position, _ in old @collectors[seat].memory.inbox {
+    @collectors[seat].disk.fates.get(position) is some(:stored(_, _))
+  }
+
   claim @collectors[seat].has_declared_losses(old @collectors[seat])
   claim @collectors[seat].disk.floor >= old @collectors[seat].memory.oldest
   claim @continues(old self) and @has_spoken(seat, old @sent)
@@ -163,6 +166,7 @@ pub fn Circle.deliver(edit self, id: PacketId) {
 
   claim @continues(old self) and @has_only_replied(old @sent)
   claim @has_acted_on(old @in_flight[id], old @sent)
+  claim @keeps_summaries(old self, old @in_flight[id])
 
   match @in_flight[id] {
     :report(to, report) => {

@@ -67,6 +67,7 @@ pub spec fn Collector.follows(self, earlier: Collector) -> Bool {
 pub spec fn Collector.remembers(self, earlier: Collector) -> Bool {
   @memory.oldest >= earlier.memory.oldest
     and @memory.next >= earlier.memory.next
+    and @disk.settled >= earlier.disk.settled
     and (every position, _ in earlier.disk.fates { @disk.fates.has(position) })
     and every position, _ in earlier.memory.inbox {
       @memory.inbox.has(position) or @disk.fates.has(position)

@@ -1,16 +1,16 @@
 // What's true of every circle, whatever has been lost, delayed, repeated or crashed.
 part of circle
 
-spec fn is_stored(collectors: [Collector], position: Position) -> Bool {
+pub spec fn is_stored(collectors: [Collector], position: Position) -> Bool {
   any collector in collectors { collector.disk.fates.get(position) is some(:stored(_, _)) }
 }
 
-spec fn is_declared_lost(collectors: [Collector], position: Position) -> Bool {
+pub spec fn is_declared_lost(collectors: [Collector], position: Position) -> Bool {
   any collector in collectors { collector.disk.fates.get(position) is some(:lost) }
 }
 
 // Whether some collector has this reading, on its disk or only in memory.
-spec fn is_held(collectors: [Collector], position: Position) -> Bool {
+pub spec fn is_held(collectors: [Collector], position: Position) -> Bool {
   is_stored(collectors, position)
     or any collector in collectors { collector.memory.inbox.has(position) }
 }

@@ -23,7 +23,11 @@ pub fn Ledger.record(edit self, position: Position, fate: Fate) {
 
   if @fates.has(position) { return }
   @fates[position] = fate
-  while @fates.has(@settled) { @settled += 1 }
+  while @fates.has(@settled) {
+    decreases @fates.keys().count(known => known >= @settled)
+
+    @settled += 1
+  }
 }
 
 pub fn Ledger.raise_floor(edit self, floor: Position) { @floor = max(@floor, floor) }

@@ -11,7 +11,10 @@ pub spec fn Circle.continues(self, earlier: Circle) -> Bool {
     and @now == earlier.now
     and @keeps_packets(earlier)
     and @collectors.size == earlier.collectors.size
-    and every seat, collector in @collectors { collector.remembers(earlier.collectors[seat]) }
+    and (every seat, collector in @collectors { collector.remembers(earlier.collectors[seat]) })
+    and every position in 0..@meter.next - @meter.design.capacity {
+      is_held(@collectors, position) == is_held(earlier.collectors, position)
+    }
 }
 
 pub spec fn Circle.keeps_packets(self, earlier: Circle) -> Bool {
@@ -75,6 +78,16 @@ pub spec fn Circle.has_acted_on(self, packet: Packet, first: PacketId) -> Bool {
       }
     :gossip(_, to, :share(position, _)) =>
       to < @collectors.size and @collectors[to].disk.fates.has(position)
+  }
+}
+
+// Whether each collector still has the same summaries, but for the one in this packet.
+pub spec fn Circle.keeps_summaries(self, earlier: Circle, packet: Packet) -> Bool {
+  @collectors.size == earlier.collectors.size and every seat, collector in @collectors {
+    every peer: Seat {
+      collector.memory.summaries.get(peer) == earlier.collectors[seat].memory.summaries.get(peer)
+        or packet is :gossip(sender, to, :summary(_)) and sender == peer and to == seat
+    }
   }
 }
 

@@ -56,7 +56,7 @@ spec fn is_true(meter: Meter, collectors: [Collector], now: Int, packet: Packet)
 
 // A reading that left the buffer with room to spare was acknowledged, so some collector heard it,
 // and that one will never give it up.
-proof fn what_left_early_was_heard(circle: Circle, position: Position) {
+pub proof fn what_left_early_was_heard(circle: Circle, position: Position) {
   require position < circle.meter.oldest and not circle.meter.has_outrun(position)
   claim any collector in circle.collectors { collector.heard(position) }
 }
