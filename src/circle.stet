@@ -85,6 +85,12 @@ pub fn Circle.verdict(self, position: Position) -> Verdict {
 
 // Whether every collector has a fate for every reading, and the meter has been told.
 pub fn Circle.is_settled(self) -> Bool {
+  claim if result {
+    @meter.buffer.is_empty() and every collector in @collectors {
+      every position in 0..@meter.next { collector.disk.fates.has(position) }
+    }
+  }
+
   @meter.acknowledged == @meter.next
     and @collectors.all(collector => collector.disk.settled == @meter.next)
 }

@@ -1,6 +1,7 @@
 import random
 import ./audit { Audit }
 import ./counter { Counter }
+import ./recovery
 
 type Few = Int where 1 <= it <= 3
 
@@ -102,6 +103,19 @@ test "the rules hold in any order of events" (wrap: Few, capacity: Few, seats: F
 
   circle.stop_meter()
   circle.talk()
+  audit.check(circle)
+  audit.check_end(circle)
+}
+
+// The proof only covers calls that return, so this shows that they do.
+test "taking turns settles any state" (wrap: Few, capacity: Few, seats: Few, seed: u32) {
+  var circle = small_circle(wrap, capacity, seats), audit = Audit(), rng = random.new(seed)
+  for _ in 0..100 {
+    circle.act_at_random(edit rng)
+    audit.check(circle)
+  }
+
+  recovery.settle(edit circle)
   audit.check(circle)
   audit.check_end(circle)
 }

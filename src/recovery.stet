@@ -4,7 +4,8 @@
 // but in one simple order: the nodes take turns, and each packet is delivered as soon as it's sent.
 // Older packets are left in flight. The proof follows one `position` at a time, oldest first.
 import ./circle {
-  Circle, Packet, PacketId, is_declared_lost, is_held, is_stored, what_left_early_was_heard,
+  Circle, Packet, PacketId, is_declared_lost, is_held, is_stored, nothing_untaken_is_settled,
+  what_left_early_was_heard,
 }
 import ./counter { Position }
 import ./messages { Seat, is_in_gap }
@@ -32,10 +33,54 @@ pub fn report_losses(edit circle: Circle) {
   }
 }
 
+// Stops the meter, and lets the nodes talk until all is settled.
+pub fn settle(edit circle: Circle) {
+  claim terminates
+  claim circle.is_settled() and circle.meter.next == old circle.meter.next
+
+  // All that was in the buffer or with a collector is delivered, and the rest is lost.
+  claim every position in 0..circle.meter.next {
+    if position >= old circle.meter.oldest or is_held(old circle.collectors, position) {
+      is_stored(circle.collectors, position)
+    } else {
+      is_declared_lost(circle.collectors, position)
+    }
+  }
+
+  prove every position in 0..circle.meter.oldest {
+    circle.meter.has_outrun(position) or is_held(circle.collectors, position)
+  } by {
+    if not circle.meter.has_outrun(position) { what_left_early_was_heard(circle, position) }
+  }
+
+  circle.stop_meter()
+  recover_all(edit circle, circle.meter.next)
+  acknowledge(edit circle)
+  proof nothing_untaken_is_settled(circle)
+  prove every position in 0..circle.meter.next {
+    is_stored(circle.collectors, position) == is_held(circle.collectors, position)
+      and is_declared_lost(circle.collectors, position) != is_held(circle.collectors, position)
+      and (circle.meter.has_outrun(position) or is_stored(circle.collectors, position))
+  } by {
+    a_fate_says_whether_it_is_held(circle, position)
+  }
+}
+
+// Tells the meter how far the first collector has got.
+fn acknowledge(edit circle: Circle) {
+  claim circle.continues(old circle)
+  claim circle.meter.acknowledged >= (old circle).collectors[0].disk.settled
+
+  first = circle.sent
+  circle.run_round(0)
+  deliver_from(edit circle, first, 0)
+}
+
 proof fn a_fate_says_whether_it_is_held(circle: Circle, position: Position) {
   require is_settled_before(circle, position + 1)
   claim is_stored(circle.collectors, position) == is_held(circle.collectors, position)
   claim is_declared_lost(circle.collectors, position) != is_held(circle.collectors, position)
+  claim circle.meter.has_outrun(position) or is_stored(circle.collectors, position)
 
   prove circle.collectors[0].disk.fates.has(position)
 }
