@@ -157,6 +157,10 @@ pub fn Circle.run_round(edit self, seat: Seat) -> ignorable List<Position> {
 pub fn Circle.crash(edit self, seat: Seat) {
   require seat < @collectors.size
 
+  // Without this, the rules would hold "through any crash" of a crash that did nothing.
+  claim @collectors[seat].memory == Memory {}
+  claim identical(@collectors[seat].disk, old @collectors[seat].disk)
+
   @collectors[seat].crash()
 }
 
