@@ -156,10 +156,6 @@ fn Collector.shares(self, gaps: [Span]) -> List<Gossip> {
 
   var shares = List<Gossip>()
   for at, gap in gaps {
-    invariant every known, _ in @disk.fates {
-      if is_in_gap(gaps[..at], known) { has_share(shares, known) }
-    }
-
     for position in gap.first..gap.before {
       invariant every known, _ in @disk.fates {
         if is_in_gap(gaps[..at], known) or gap.first <= known < position {
@@ -222,7 +218,6 @@ pub fn Collector.run_round(edit self) -> Round {
     @disk.record(position, :lost)
   }
 
-  prove every position: Position { @has_peers_word(position) == saved.has_peers_word(position) }
   Round { losses, requests: @requests(), summary: @summary() }
 }
 

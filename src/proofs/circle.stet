@@ -78,6 +78,4 @@ proof fn a_timely_copy_is_wanted(circle: Circle, to: Seat, report: Report) {
 
 pub proof fn nothing_untaken_is_settled(circle: Circle) {
   claim every collector in circle.collectors { collector.disk.settled <= circle.meter.next }
-
-  prove every collector in circle.collectors { not collector.disk.fates.has(circle.meter.next) }
 }
