@@ -51,21 +51,43 @@ meters take about 3 seconds and 100 MB, and from 10,000 meters about 40 seconds 
   out, so one that's still on its way can't bring a lost reading back. See NOTES.md.
 
 ## What's proved, and what's only tested
-These are proved for any sizes, and any order of deliveries, repeats, drops and crashes
-(src/guarantees.stet and src/circle.stet). The model has one clock, disks that are never damaged, and
-packets that are never altered.
+The proofs are about one meter, the collectors that hear it and their packets, at any sizes. They
+assume one clock, disks that are never damaged, and packets that are never altered. They cover calls
+that return: arithmetic and indexes that the compiler can't show to be safe are checked at run time,
+as is that a reading is due and that a delivered packet was sent.
+
+**Nothing false is recorded,** in any order of deliveries, repeats, drops and crashes
+(src/guarantees.stet and src/circle.stet).
 - No acknowledgment passes a reading that's neither on a collector's disk nor declared lost, and a
   meter forgets such a reading only when a full buffer pushes it out.
 - Once a reading has left the buffer and no collector has it, no collector ever gets it.
-- A reading that's declared lost has left the buffer, and no collector has it.
+- A reading is declared lost only if a full buffer pushed it out, and no collector has it.
 - A stored reading is the one that the meter took at that lap and number.
 - What a collector has stored or declared lost never changes.
 - A reading's verdict is delivered exactly when a disk has it, and lost exactly when it's declared so.
 
-These are only tested:
-- Progress: gaps are recovered, losses do get declared, and everything settles once the faults stop.
-  An independent audit also checks the rules above after every step of random runs.
-- The simulated network and crashes, and that a seed repeats its run.
-- Printing the verdicts as the chart, the totals and the CSV, and the trace.
+**Each step does its work,** whenever it happens (src/circle.stet and src/progress.stet).
+- A new reading is sent to every collector that hears the meter, and has `--buffer` times
+  `--interval` ticks to arrive. A resent copy has until the buffer could first push it out.
+- A copy that arrives in time is kept, unless a disk has that reading already. That collector's next
+  round saves it, unless its memory is wiped first. A crash wipes the memory and leaves the disk.
+- A round acknowledges all that's settled. As far as it looks, it declares each loss that all the
+  collectors have agreed to, tells every peer its gaps, and asks the meter for those it may hold.
+- A meter obeys an acknowledgment and resends what it still has. A peer shares what's on its disk.
 
-Arithmetic and indexes that the compiler can't show to be safe are checked at run time.
+**Any state can be recovered from,** whatever went wrong before (src/recovery.stet). This is proved
+for one order of events: the nodes take turns, none crashes, no time passes, each new packet arrives
+at once, and no older one arrives.
+- Every reading that was pushed out while no collector had it is then reported as lost. The meter
+  doesn't have to be stopped for good.
+- If the meter is stopped, everything settles. Each reading that was in the buffer or with a
+  collector is delivered, the rest are lost, and every collector has the same verdict.
+
+**These are only tested.**
+- That the simulation's own order of events settles too, with old packets still arriving. An
+  independent audit checks this, and the first list above, on random runs.
+- The simulation: the network's faults, when nodes crash and for how long, that a crash in a run
+  wipes that collector's memory, and that a seed repeats its run.
+- That each option reaches the run, and that stragglers last long enough to meet their number's gap a
+  lap later.
+- The chart, the totals and the CSV, which are compared with the collectors' disks, and the trace.
