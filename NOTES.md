@@ -11,7 +11,8 @@
 ## Rules that always hold
 1. A meter is never told to forget a reading that is neither on a collector's disk nor declared lost.
 2. A reading that a full buffer pushes out while no collector has it is never counted as delivered,
-   and is reported as lost once the collectors can talk.
+   and is reported as lost once the collectors can talk. No reading is lost unless a full buffer
+   pushed it out, and a copy that arrives in time is kept unless its collector crashes before saving.
 3. No reading is both lost and delivered. Neither verdict is ever taken back, even by a crash.
 4. A delivered reading is the one that the meter took under that number on that lap. A message from
    before the counter wrapped never fills a gap after it.

@@ -85,7 +85,7 @@ at once, and no older one arrives.
 
 **These are only tested.**
 - That the simulation's own order of events settles too, with old packets still arriving. An
-  independent audit checks this, and the first list above, on random runs.
+  independent audit checks that on random runs, along with each acknowledgment and verdict.
 - The simulation: the network's faults, when nodes crash and for how long, that a crash in a run
   wipes that collector's memory, and that a seed repeats its run.
 - That each option reaches the run, and that stragglers last long enough to meet their number's gap a

@@ -46,7 +46,10 @@ fn Audit.check_verdicts(edit self, circle: Circle) {
           expect value == @taken[position] and not @doomed.has(position)
           expect circle.verdict(position) == :delivered(value)
         }
-        :lost => expect position < @oldest and circle.verdict(position) == :lost
+        :lost => {
+          expect position < @oldest and circle.verdict(position) == :lost
+          expect @taken.size - position > circle.meter.design.capacity
+        }
       }
     }
   }
