@@ -91,6 +91,20 @@ test "the trace tells how a reading was lost, and ends with the same report" wit
   })
 }
 
+test "the trace shows a restart for each node that's down when the faults stop" with scenarios {
+  options = "--trace --meters 1 --collectors 1 --ticks 3 --crash 40 --loss 0 --seed 4"
+  with_tool(() => {
+    expect run_command(options).stdout.lines()[1..7] == [
+      "    1  c0 crashes",
+      "    2  m0 crashes",
+      "    3  the faults and the readings stop",
+      "    3  c0 restarts",
+      "    3  m0 restarts",
+      "    3  m0 > c0  holding 0:0..0:1",
+    ]
+  })
+}
+
 // No two options have the same value here, and none has its default.
 const unusual = "--meters 2 --collectors 5 --overlap 3 --wrap 11 --buffer 6 --interval 7 --round 9"
   + " --ticks 200 --loss 21 --repeat 13 --delay 8 --stragglers 17 --crash 1.5 --downtime 19"
