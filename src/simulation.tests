@@ -195,7 +195,7 @@ test "a packet is let go once its last copy has arrived" {
 test "a node neither hears nor speaks between its crash and its restart" (seed: u64) {
   setup = Setup { ..calm, faults: Faults { loss: 50.0 }, crash: 5.0, seed }
   var simulation = Simulation(setup), down = Set<Node>()
-  for _ in 0..setup.ticks {
+  while not simulation.is_over() {
     simulation.step()
     for event in simulation.events {
       match event {
@@ -214,6 +214,9 @@ test "a node neither hears nor speaks between its crash and its restart" (seed: 
         else => {}
       }
     }
+
+    // The events alone are enough to tell who's down.
+    expect down == Set.of(simulation.restarts.keys())
   }
 }
 
