@@ -114,7 +114,7 @@ pub fn Simulation.step(edit self) {
 fn Simulation.end_faults(edit self) {
   @events.push(:faults_ended)
   @network.mend()
-  @restarts.clear()
+  for node in @restarts.keys() { @restart(node) }
   for edit circle in @circles { circle.stop_meter() }
 }
 
@@ -122,16 +122,18 @@ fn Simulation.is_up(self, node: Node) -> Bool { not @restarts.has(node) }
 
 fn Simulation.crash_or_restart(edit self, node: Node) {
   if @restarts.get(node) is some(restart) {
-    if restart == @now {
-      @events.push(:restarted(node))
-      _ = @restarts.swap_remove(node)
-    }
+    if restart == @now { @restart(node) }
   } else if @luck.chance(@setup.crash / 100.0) {
     @events.push(:crashed(node))
     @crashes += 1
     @restarts[node] = @now + 1 + @luck.below(@setup.downtime)
     if node is :collector(collector) { @wipe_memory(collector) }
   }
+}
+
+fn Simulation.restart(edit self, node: Node) {
+  @events.push(:restarted(node))
+  _ = @restarts.swap_remove(node)
 }
 
 fn Simulation.wipe_memory(edit self, collector: Size) {
