@@ -105,6 +105,21 @@ test "the trace shows a restart for each node that's down when the faults stop" 
   })
 }
 
+test "the trace marks a copy that's refused because it has expired" with scenarios {
+  // Nothing goes wrong, but a copy takes a tick, and that's all the time that it has.
+  options = "--trace --meters 1 --collectors 1 --buffer 1 --interval 1 --ticks 2 --delay 1"
+    + " --loss 0 --repeat 0 --stragglers 0 --crash 0"
+  with_tool(() => {
+    lines = run_command(options).stdout.lines()
+    expect lines.filter(line => line.contains(" reading ") or line.contains(" declares ")) == [
+      "    1  m0 > c0  reading 0:0 = 2716  (expired)",
+      "    2  m0 > c0  reading 0:1 = 8174  (expired)",
+      "    6  m0 > c0  reading 0:1 = 8174",
+      "    8  c0 declares m0 0:0 lost",
+    ]
+  })
+}
+
 // No two options have the same value here, and none has its default.
 const unusual = "--meters 2 --collectors 5 --overlap 3 --wrap 11 --buffer 6 --interval 7 --round 9"
   + " --ticks 200 --loss 21 --repeat 13 --delay 8 --stragglers 17 --crash 1.5 --downtime 19"
