@@ -1,6 +1,6 @@
 import ./audit { Audit }
 import ./circle { Verdict }
-import ./collector { Memory }
+import ./collector { Collector, Memory }
 import ./counter { Counter }
 
 // Three meters take 30 readings each, and nothing goes wrong.
@@ -174,6 +174,37 @@ test "the events tell of each push and each loss, and of no others" (seed: u64) 
           told = Packet.gossip(sender: 1 - seat, to: seat, gossip: :share(position, :lost))
           expect simulation.events.has(:declared_lost(by, meter, position))
             == (is_new and not simulation.events.has(:packet(meter, told, :arrived)))
+        }
+      }
+    }
+  }
+}
+
+// Whether it has a copy from the meter itself, in memory or on its disk.
+fn Collector.has_own_copy(self, position: Position) -> Bool {
+  @memory.inbox.has(position)
+    or @disk.fates.get(position) is some(:stored(_, heard_by)) and heard_by == @seat
+}
+
+test "a copy that's said to arrive is kept or already stored, and no other is kept" (seed: u64) {
+  var simulation = Simulation(Setup { ..calm, meters: 1, faults: storm, crash: 2.0, seed })
+  while not simulation.is_over() {
+    earlier = simulation.circles[0]
+    simulation.step()
+    circle = simulation.circles[0]
+    var arrived = Set<(Seat, Position)>()
+    for event in simulation.events {
+      if event is :packet(_, :report(to, :reading(reading)), :arrived) {
+        arrived.add((to, calm.design.counter.position(reading.stamp)))
+      }
+    }
+
+    for seat, collector in circle.collectors {
+      for position in 0..circle.meter.next {
+        if arrived.has((seat, position)) {
+          expect collector.has_own_copy(position) or circle.verdict(position) is :delivered(_)
+        } else if collector.has_own_copy(position) {
+          expect earlier.collectors[seat].has_own_copy(position)
         }
       }
     }
