@@ -34,8 +34,10 @@ Readings and faults go on for `--ticks`. Then both stop, and the nodes talk unti
     tmp/gaps --meters 1 --ticks 30 --trace               # every packet, crash and loss
     tmp/gaps --help
 
-In a trace, `a..b` stops just before `b`. A run is held in memory: a million readings from three
-meters take about 3 seconds and 100 MB, and from 10,000 meters about 40 seconds and 330 MB.
+In a trace, `a..b` stops just before `b`, and `(expired)` marks a copy that came too late to be kept.
+
+A run is held in memory: a million readings from three meters take about 3 seconds and 100 MB, and
+from 10,000 meters about 40 seconds and 330 MB.
 
 ## How it works
 - **Laps.** A meter counts its trips around the counter, and every number travels with its lap.

@@ -114,15 +114,11 @@ pub fn Collector.hear_meter(edit self, report: Report, now: Tick) {
 
       // Below its floor, this collector may have told its peers that it has no copy, and they may
       // have declared the reading lost on its word.
-      if position >= @disk.floor and not has_expired(reading, now) {
+      if position >= @disk.floor and not reading.has_expired(now) {
         @memory.inbox[position] = reading.value
       }
     }
   }
-}
-
-fn has_expired(reading: Reading, now: Tick) -> Bool {
-  reading.expires is some(expires) and expires <= now
 }
 
 pub spec fn has_share(replies: [Gossip], position: Int) -> Bool {

@@ -186,7 +186,7 @@ test "the example in the README is what the defaults give" with scenarios {
 // Counts the copies in this step that reached a collector whose gap has their number, a lap later.
 fn Simulation.count_lookalikes(self) -> Int {
   @events.count(event => {
-    event is :packet(meter, :report(to, :reading(reading)), :arrived) and {
+    event is :packet(meter, :report(to, :reading(reading)), :arrived | :expired) and {
       collector = @circles[meter].collectors[to]
       wrap = @setup.design.counter.size
       a_lap_later = (reading.stamp.lap + 1) * wrap + reading.stamp.number

@@ -26,6 +26,8 @@ pub data Reading {
   expires: Tick?,
 }
 
+pub fn Reading.has_expired(self, now: Tick) -> Bool { @expires is some(tick) and tick <= now }
+
 pub spec fn Reading.is_in_time(self, now: Int) -> Bool {
   if @expires is some(tick) { now < tick } else { true }
 }

@@ -53,7 +53,11 @@ pub Node is Shown {
   }
 }
 
-pub type Outcome = arrived | dropped | receiver_down
+pub type Outcome =
+  | arrived
+  | expired  // A copy reached its collector too late to be kept. It only shows that there's a gap.
+  | dropped
+  | receiver_down
 
 pub type Event =
   | crashed(Node)
@@ -156,11 +160,17 @@ fn Simulation.take_reading(edit self, meter: Size) {
 fn Simulation.deliver(edit self, arrival: Arrival) {
   Arrival { meter, id, is_last } = arrival
   packet = @circles[meter].in_flight[id]
-  (_, receiver) = @setup.route(meter, packet)
-  is_up = @is_up(receiver)
-  @events.push(:packet(meter, packet, outcome: if is_up { :arrived } else { :receiver_down }))
-  if is_up { @circles[meter].deliver(id) }
+  outcome = @outcome_on_arrival(meter, packet)
+  @events.push(:packet(meter, packet, outcome))
+  if outcome != :receiver_down { @circles[meter].deliver(id) }
   if is_last { @circles[meter].discard(id) }
+}
+
+fn Simulation.outcome_on_arrival(self, meter: Size, packet: Packet) -> Outcome {
+  (_, receiver) = @setup.route(meter, packet)
+  if not @is_up(receiver) { return :receiver_down }
+  if packet is :report(_, :reading(reading)) and reading.has_expired(@now) { return :expired }
+  :arrived
 }
 
 fn Simulation.run_rounds(edit self, meter: Size) {

@@ -27,6 +27,7 @@ fn describe(setup: Setup, event: Event) -> Text {
 
 table remark(outcome: Outcome) -> Str {
   :arrived       => ""
+  :expired       => "  (expired)"
   :dropped       => "  (dropped)"
   :receiver_down => "  (receiver is down)"
 }
