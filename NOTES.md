@@ -27,5 +27,6 @@
   tick at which its reading is pushed out is too late.
 - When the faults stop, every node that's down restarts at once. Packets under way keep their
   delays, and the run doesn't wait for them once all is settled.
-- A collector asks about at most 256 positions in a round, oldest first.
+- In a round, a collector asks its peers about at most 256 of a meter's positions, from its first
+  gap on. It asks the meter about at most 256 too, and skips those known to have left the buffer.
 - A wrong option exits with 2. Lost readings are a result and not an error, so they exit with 0.

@@ -75,6 +75,7 @@ as is that a reading is due and that a delivered packet was sent.
   round saves it, unless its memory is wiped first. A crash wipes the memory and leaves the disk.
 - A round acknowledges all that's settled. As far as it looks, it declares each loss that all the
   collectors have agreed to, tells every peer its gaps, and asks the meter for those it may hold.
+  Older gaps that are waiting for a peer never stop it asking the meter.
 - A meter obeys an acknowledgment and resends what it still has. A peer shares what's on its disk.
 
 **Any state can be recovered from,** whatever went wrong before (src/recovery.stet). This is proved

@@ -85,6 +85,13 @@ pub spec fn Collector.is_missing(self, position: Position) -> Bool {
   not @disk.fates.has(position) and position < min(@memory.next, @disk.settled + window)
 }
 
+// Whether it lacks this reading, the meter may still hold it, and it will look that far in a round.
+// That's counted from the floor, so an older gap that's waiting for a peer doesn't hold it up.
+pub spec fn Collector.wants_resent(self, position: Position) -> Bool {
+  not @disk.fates.has(position)
+    and @disk.floor <= position < min(@memory.next, max(@disk.settled, @disk.floor) + window)
+}
+
 pub spec fn Collector.is_summed_up_by(self, summary: Summary) -> Bool {
   summary.floor == @disk.floor and every position: Position {
     if @is_missing(position) { is_in_gap(summary.gaps, position) }
@@ -199,7 +206,7 @@ pub fn Collector.run_round(edit self) -> Round {
   // It acknowledges, tells its peers of each gap, and asks the meter for each that it may hold.
   claim result.requests.first() is some(:acknowledge(_)) and @is_summed_up_by(result.summary)
   claim every position: Position {
-    if @is_missing(position) and position >= @disk.floor {
+    if @wants_resent(position) {
       any request in result.requests { request.asks_for(@counter, position) }
     }
   }
@@ -263,7 +270,7 @@ fn Collector.summary(self) -> Summary {
 // Acknowledges all that's settled, and asks again for the gaps that the meter may still hold.
 fn Collector.requests(self) -> List<Request> {
   claim every position: Position {
-    if @is_missing(position) and position >= @disk.floor {
+    if @wants_resent(position) {
       any request in result { request.asks_for(@counter, position) }
     }
   }

@@ -32,6 +32,15 @@ test "a round asks about the oldest 256 positions" {
   expect round.summary.gaps == [Span { first: 0, before: 256 }]
 }
 
+test "old gaps that are waiting for a peer don't stop it asking for what the meter still holds" {
+  var collector = collector_at(0)
+  collector.hear_meter(:holding(oldest: at(100, 0), next: at(200, 0)), 0)
+  round = collector.run_round()
+  expect round.requests
+    == [:acknowledge(before: at(0, 0)), :resend(first: at(100, 0), before: at(164, 0))]
+  expect round.summary.gaps == [Span { first: 0, before: 256 }]
+}
+
 test "a crash loses what wasn't saved, and that's never acknowledged" {
   var collector = collector_at(0)
   collector.hear(at(0, 0), 7)

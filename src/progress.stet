@@ -108,7 +108,7 @@ pub spec fn Circle.has_spoken(self, seat: Seat, first: PacketId) -> Bool {
         and counter.position_of(before) == collector.disk.settled
     })
       and (every position: Position {
-        if collector.is_missing(position) and position >= collector.disk.floor {
+        if collector.wants_resent(position) {
           any id in first..@sent {
             @in_flight.get(id) is some(:request(_, request)) and request.asks_for(counter, position)
           }
