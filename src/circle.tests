@@ -73,6 +73,17 @@ test "a copy that arrives after its reading was pushed out doesn't count" {
   expect circle.verdicts() == [:lost, :delivered(101)]
 }
 
+test "a copy expires on time even if the meter is down, and still holds its reading" {
+  var circle = small_circle(wrap: 3, capacity: 1, seats: 1)
+  circle.measure()
+  circle.tick()  // The next reading is due, and isn't taken.
+  circle.deliver(0)
+  expect circle.meter.oldest == 0
+  circle.measure()
+  circle.talk()
+  expect circle.verdicts() == [:lost, :delivered(101)]
+}
+
 test "a copy from the last lap doesn't fill this lap's gap, even if it hasn't expired" {
   var circle = small_circle(wrap: 2, capacity: 3, seats: 1)
   for _ in 0..3 { circle.measure() }

@@ -27,6 +27,12 @@ test "it holds back about as many packets as it's told to, and counts them" {
   expect 160 < late < 240 and network.traffic == Traffic { sent: 1000, held_back: late }
 }
 
+test "each copy of a repeated packet is counted if it's held back" {
+  var network = Network(Faults { repeat: 100.0, stragglers: 100.0 }, random.new(1))
+  _ = network.send_many()
+  expect network.traffic == Traffic { sent: 1000, repeated: 1000, held_back: 2000 }
+}
+
 test "delays cover their whole range, and stragglers go beyond it" {
   stragglers = each(0.0, 50.0)
   var network = Network(Faults { delay: 5, stragglers, straggler_delay: 20 }, random.new(1))
