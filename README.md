@@ -37,7 +37,8 @@ Readings and faults go on for `--ticks`. Then both stop, and the nodes talk unti
 In a trace, `a..b` stops just before `b`, and `(expired)` marks a copy that came too late to be kept.
 
 A run is held in memory: a million readings from three meters take about 3 seconds and 100 MB, and
-from 10,000 meters about 40 seconds and 330 MB.
+from 10,000 meters about 40 seconds and 330 MB. Each meter needs about 2 KB besides. Time grows with
+the square of `--overlap`, and every tick is simulated, so a huge `--round` is slow to settle.
 
 ## How it works
 - **Laps.** A meter counts its trips around the counter, and every number travels with its lap.
@@ -54,9 +55,10 @@ from 10,000 meters about 40 seconds and 330 MB.
 
 ## What's proved, and what's only tested
 The proofs are about one meter, the collectors that hear it and their packets, at any sizes. They
-assume one clock, disks that are never damaged, and packets that are never altered. They cover calls
-that return: arithmetic and indexes that the compiler can't show to be safe are checked at run time,
-as is that a reading is due and that a delivered packet was sent.
+assume one clock, disks that are never damaged, and packets that are never altered. They also assume
+that a crash comes between a node's steps, never partway through one, and that a meter's crash wipes
+nothing. They cover calls that return: arithmetic and indexes that the compiler can't show to be
+safe are checked at run time, as is that a reading is due and that a delivered packet was sent.
 
 **Nothing false is recorded,** in any order of deliveries, repeats, drops and crashes
 (src/guarantees.stet and src/circle.stet).
@@ -71,8 +73,9 @@ as is that a reading is due and that a delivered packet was sent.
 **Each step does its work,** whenever it happens (src/circle.stet and src/progress.stet).
 - A new reading is sent to every collector that hears the meter, and has `--buffer` times
   `--interval` ticks to arrive. A resent copy has until the buffer could first push it out.
-- A copy that arrives in time is kept, unless a disk has that reading already. That collector's next
-  round saves it, unless its memory is wiped first. A crash wipes the memory and leaves the disk.
+- A copy that arrives before it expires is kept, unless a disk has that reading already. That
+  collector's next round saves it, unless its memory is wiped first. A crash wipes the memory and
+  leaves the disk. Nothing is promised of an expired copy, even if the meter still holds its reading.
 - A round acknowledges all that's settled. As far as it looks, it declares each loss that all the
   collectors have agreed to, tells every peer its gaps, and asks the meter for those it may hold.
   Older gaps that are waiting for a peer never stop it asking the meter.
