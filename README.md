@@ -30,10 +30,11 @@ Readings and faults go on for `--ticks`. Then both stop, and the nodes talk unti
 
     tmp/gaps --loss 60 --buffer 8 --overlap 3 --seed 7   # other conditions
     tmp/gaps --loss 70 --snapshot                        # stop early, with some readings pending
-    tmp/gaps --csv                                       # each reading, its value and who has it
+    tmp/gaps --csv                                       # each reading, who has it and its tick
     tmp/gaps --meters 1 --ticks 30 --trace               # every packet, crash and loss
     tmp/gaps --help
 
+The CSV's last column, `taken_at`, is the tick at which the reading was taken, whatever its verdict.
 In a trace, `a..b` stops just before `b`, and `(expired)` marks a copy that came too late to be kept.
 
 A run is held in memory: a million readings from three meters take about 3 seconds and 100 MB, and

@@ -46,13 +46,13 @@ test "each meter is heard by its own run of collectors" with scenarios {
 }
 
 test "the CSV has a line for each reading, with a value only if it was delivered" with scenarios {
-  header = "meter,lap,number,verdict,watt_hours,stored_by\n"
+  header = "meter,lap,number,verdict,watt_hours,stored_by,taken_at\n"
   options = "--csv --meters 1 --wrap 2 --buffer 1 --ticks 15 --loss 100 --crash 0"
   with_tool(() => {
     expect run_command(options).stdout
-      == "{header}m0,0,0,lost,,\nm0,0,1,lost,,\nm0,1,0,delivered,8975,c0 c1\n"
+      == "{header}m0,0,0,lost,,,0\nm0,0,1,lost,,,5\nm0,1,0,delivered,8975,c0 c1,10\n"
     expect run_command("{options} --snapshot").stdout
-      == "{header}m0,0,0,pending,,\nm0,0,1,pending,,\nm0,1,0,pending,,\n"
+      == "{header}m0,0,0,pending,,,0\nm0,0,1,pending,,,5\nm0,1,0,pending,,,10\n"
   })
 }
 
@@ -61,16 +61,16 @@ test "in a snapshot, the CSV names only the collectors that have a reading" with
   options = "--csv --meters 2 --ticks 6 --crash 10 --downtime 3"
   with_tool(() => {
     expect run_command("{options} --snapshot").stdout.lines()[1..] == [
-      "m0,0,0,delivered,2716,c1",
-      "m0,0,1,pending,,",
-      "m1,0,0,delivered,8174,c1",
-      "m1,0,1,pending,,",
+      "m0,0,0,delivered,2716,c1,0",
+      "m0,0,1,pending,,,5",
+      "m1,0,0,delivered,8174,c1,0",
+      "m1,0,1,pending,,,5",
     ]
     expect run_command(options).stdout.lines()[1..] == [
-      "m0,0,0,delivered,2716,c0 c1",
-      "m0,0,1,delivered,8975,c0 c1",
-      "m1,0,0,delivered,8174,c1 c2",
-      "m1,0,1,delivered,800,c1 c2",
+      "m0,0,0,delivered,2716,c0 c1,0",
+      "m0,0,1,delivered,8975,c0 c1,5",
+      "m1,0,0,delivered,8174,c1 c2,0",
+      "m1,0,1,delivered,800,c1 c2,5",
     ]
   })
 }

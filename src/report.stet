@@ -91,7 +91,7 @@ fn history(simulation: Simulation) -> Text {
 
 // One line for each reading. Only a delivered one has a value, and collectors that store it.
 pub fn csv(simulation: Simulation) -> Text {
-  var csv = "meter,lap,number,verdict,watt_hours,stored_by\n"
+  var csv = "meter,lap,number,verdict,watt_hours,stored_by,taken_at\n"
   for meter, circle in simulation.circles {
     for position, verdict in all_verdicts(circle) {
       stamp = circle.meter.design.counter.stamp(position)
@@ -101,7 +101,8 @@ pub fn csv(simulation: Simulation) -> Text {
         :pending => "pending,,"
       }
 
-      csv.add("m{meter},{stamp.lap},{stamp.number},{columns}\n")
+      taken_at = simulation.taken_at[meter][position]
+      csv.add("m{meter},{stamp.lap},{stamp.number},{columns},{taken_at}\n")
     }
   }
 

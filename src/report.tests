@@ -63,22 +63,28 @@ test "whenever a run stops, the CSV, chart and totals say what's on the disks" (
   seed: u64,
 ) {
   var simulation = Simulation(Setup { ..stormy, seed }), values = List.filled(3, List<Int>())
-  for _ in 0..steps {
+  var ticks = List.filled(3, List<Int>())
+  for now in 0..steps {
     simulation.step()
     for event in simulation.events {
-      if event is :took(meter, _, value) { values[meter].push(value) }
+      if event is :took(meter, _, value) {
+        values[meter].push(value)
+        ticks[meter].push(now)
+      }
     }
   }
 
   // After the legend come a paragraph for each meter, and then the totals.
   paragraphs = text(simulation).split_text("\n\n").list()
-  var lines: List<Text> = ["meter,lap,number,verdict,watt_hours,stored_by"]
+  var lines: List<Text> = ["meter,lap,number,verdict,watt_hours,stored_by,taken_at"]
   for meter, circle in simulation.circles {
     var symbols = ""
     for position, value in values[meter] {
       expected = truth(circle, meter, position, value)
       symbols.add(expected.symbol)
-      lines.push("m{meter},{position / 5},{position % 5},{expected.columns}")
+      lines.push(
+        "m{meter},{position / 5},{position % 5},{expected.columns},{ticks[meter][position]}"
+      )
     }
 
     rows = paragraphs[1 + meter].lines().filter(line => line.contains(":"))

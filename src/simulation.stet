@@ -70,7 +70,8 @@ pub type Event =
 
 pub type Simulation {
   pub readonly setup: Setup,
-  pub readonly circles: List<Circle>,  // By meter.
+  pub readonly circles: List<Circle>,       // By meter.
+  pub readonly taken_at: List<List<Tick>>,  // By meter, and then by position.
   pub readonly network: Network,
   pub readonly now: Tick = 0,
   pub readonly crashes: Size = 0,
@@ -85,6 +86,7 @@ pub fn Simulation.new(setup: Setup) -> Simulation {
   Simulation {
     setup,
     circles: List.filled(setup.meters, Circle(setup.design, setup.overlap)),
+    taken_at: List.filled(setup.meters, List<Tick>()),
     network: Network(setup.faults, random.stream(setup.seed, 0)),
     carried: List.filled(setup.meters, 0),
     values: random.stream(setup.seed, 1),
@@ -150,6 +152,7 @@ fn Simulation.wipe_memory(edit self, collector: Size) {
 fn Simulation.take_reading(edit self, meter: Size) {
   if not @is_up(:meter(meter)) or not @circles[meter].meter.is_due(@now) { return }
   value = u32(@values.below(max_watt_hours + 1))
+  @taken_at[meter].push(@now)
   edit circle = @circles[meter]
   @events.push(:took(meter, position: circle.meter.next, value))
   oldest = circle.meter.oldest
