@@ -30,6 +30,7 @@ Readings and faults go on for `--ticks`. Then both stop, and the nodes talk unti
 
     tmp/gaps --loss 60 --buffer 8 --overlap 3 --seed 7   # other conditions
     tmp/gaps --loss 70 --snapshot                        # stop early, with some readings pending
+    tmp/gaps --calm --crash 2                            # no random faults but those given
     tmp/gaps --csv                                       # each reading, who has it and its tick
     tmp/gaps --meters 1 --ticks 30 --trace               # every packet, crash and loss
     tmp/gaps --help

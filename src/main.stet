@@ -12,24 +12,25 @@ type Ticks = Int where 0 <= it <= 1_000_000_000
 
 // Simulates meters and collectors on an unreliable network, and shows which readings arrived.
 data Options {
-  meters: Count = 3,          // how many meters
-  collectors: Count = 3,      // how many collectors
-  overlap: Count?,            // how many collectors hear each meter (2, if there are that many)
-  wrap: CounterSize = 32,     // how many numbers a meter's counter has
-  buffer: Count = 4,          // how many readings a meter holds
-  interval: Count = 5,        // ticks between a meter's readings
-  round: Count = 4,           // ticks between a node's rounds of talking
-  ticks: Ticks = 600,         // how long the readings and the faults go on
-  loss: Percent = 30.0,       // percent of packets that are dropped
-  repeat: Percent = 10.0,     // percent of the rest that arrive twice
-  delay: Count = 4,           // the most ticks that a packet normally takes
-  stragglers: Percent = 3.0,  // percent of packets held back, for up to two laps of the counter
-  crash: Percent = 1.0,       // percent chance that a node crashes on each tick
-  downtime: Count = 60,       // the most ticks that a crashed node stays down
-  seed: u64 = 1,              // decides every random choice
-  snapshot: Bool,             // stop after --ticks, without waiting for the nodes to settle
-  csv: Bool,                  // print a line for each reading in place of the chart
-  trace: Bool,                // print every event before the chart
+  meters: Count = 3,       // how many meters
+  collectors: Count = 3,   // how many collectors
+  overlap: Count?,         // how many collectors hear each meter (2, if there are that many)
+  wrap: CounterSize = 32,  // how many numbers a meter's counter has
+  buffer: Count = 4,       // how many readings a meter holds
+  interval: Count = 5,     // ticks between a meter's readings
+  round: Count = 4,        // ticks between a node's rounds of talking
+  ticks: Ticks = 600,      // how long the readings and the faults go on
+  loss: Percent?,          // percent of packets that are dropped (30 by default)
+  repeat: Percent?,        // percent of the rest that arrive twice (10 by default)
+  delay: Count?,           // the most ticks that a packet normally takes (4 by default)
+  stragglers: Percent?,    // percent of packets held back for up to two laps (3 by default)
+  crash: Percent?,         // percent chance that a node crashes on each tick (1 by default)
+  downtime: Count = 60,    // the most ticks that a crashed node stays down
+  seed: u64 = 1,           // decides every random choice
+  calm: Bool,              // default to no random faults, and a --delay of 1
+  snapshot: Bool,          // stop after --ticks, without waiting for the nodes to settle
+  csv: Bool,               // print a line for each reading in place of the chart
+  trace: Bool,             // print every event before the chart
 }
   where (overlap else 1) <= collectors, "--overlap is above --collectors",
     not (csv and trace), "--csv and --trace can't be used together"
@@ -45,13 +46,13 @@ fn Options.setup(self) -> Setup {
     round: @round,
     ticks: @ticks,
     faults: Faults {
-      loss: @loss,
-      repeat: @repeat,
-      delay: @delay,
-      stragglers: @stragglers,
+      loss: @loss else if @calm { 0.0 } else { 30.0 },
+      repeat: @repeat else if @calm { 0.0 } else { 10.0 },
+      delay: @delay else if @calm { 1 } else { 4 },
+      stragglers: @stragglers else if @calm { 0.0 } else { 3.0 },
       straggler_delay: 2 * @wrap * @interval,
     },
-    crash: @crash,
+    crash: @crash else if @calm { 0.0 } else { 1.0 },
     downtime: @downtime,
     seed: @seed,
   }

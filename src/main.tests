@@ -145,6 +145,31 @@ test "each option sets its own part of the run" {
   }
 }
 
+test "--calm changes five defaults, and an option that's given still wins" {
+  expect setup_of("--calm") == setup_of("--loss 0 --repeat 0 --stragglers 0 --crash 0 --delay 1")
+  expect setup_of("--calm {unusual}") == setup_of(unusual)
+  expect setup_of("--loss 30 --repeat 10 --stragglers 3 --crash 1 --delay 4 --calm") == setup_of("")
+}
+
+test "a calm run has only the fault that's asked for" with scenarios {
+  csv = """
+    meter,lap,number,verdict,watt_hours,stored_by,taken_at
+    m0,0,0,lost,,,0
+    m0,0,1,lost,,,5
+    m0,0,2,delivered,8975,c0 c1,10
+    m0,0,3,lost,,,15
+    m0,1,0,delivered,5177,c0 c1,20
+    m0,1,1,delivered,8266,c0 c1,25
+    m0,1,2,lost,,,30
+    m0,1,3,delivered,8137,c0 c1,35
+
+    """
+  with_tool(() => {
+    expect run_command("--loss 85 --calm --meters 1 --ticks 40 --buffer 1 --wrap 4 --csv")
+      == CommandResult { stdout: csv }
+  })
+}
+
 test "changing any one option changes what the command prints" with scenarios {
   with_tool(() => {
     usual = run_command("--ticks 100 --csv").stdout
