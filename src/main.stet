@@ -6,6 +6,7 @@ import ./meter { Count, Design }
 import ./network { Faults, Percent }
 import ./report
 import ./simulation { Setup, Simulation }
+import ./site { Site }
 import ./timeline
 
 type Ticks = Int where 0 <= it <= 1_000_000_000
@@ -38,11 +39,9 @@ data Options {
 Options is cli.Cli
 
 fn Options.setup(self) -> Setup {
+  design = Design { counter: Counter { size: @wrap }, capacity: @buffer, interval: @interval }
   Setup {
-    meters: @meters,
-    collectors: @collectors,
-    overlap: @overlap else min(2, @collectors),
-    design: Design { counter: Counter { size: @wrap }, capacity: @buffer, interval: @interval },
+    site: Site.ring(@meters, @collectors, @overlap else min(2, @collectors), design),
     round: @round,
     ticks: @ticks,
     faults: Faults {
@@ -50,7 +49,7 @@ fn Options.setup(self) -> Setup {
       repeat: @repeat else if @calm { 0.0 } else { 10.0 },
       delay: @delay else if @calm { 1 } else { 4 },
       stragglers: @stragglers else if @calm { 0.0 } else { 3.0 },
-      straggler_delay: 2 * @wrap * @interval,
+      straggler_laps: 2,
     },
     crash: @crash else if @calm { 0.0 } else { 1.0 },
     downtime: @downtime,
@@ -68,7 +67,7 @@ fn run(options: Options, print: fn([u8]) fails io.Error) {
     tick = simulation.now
     simulation.step()
     if options.trace {
-      print(timeline.lines(simulation.setup, tick, simulation.events))
+      print(timeline.lines(simulation.setup.site, tick, simulation.events))
     }
   }
 

@@ -130,15 +130,15 @@ fn setup_of(arguments: Str) -> Setup {
 }
 
 test "each option sets its own part of the run" {
+  design = Design { counter: Counter { size: 11 }, capacity: 6, interval: 7 }
+
+  // A lap is 11 readings, 7 ticks apart, and a straggler waits for up to two.
+  expect design.lap_ticks() == 77
   expect setup_of(unusual) == Setup {
-    meters: 2,
-    collectors: 5,
-    overlap: 3,
-    design: Design { counter: Counter { size: 11 }, capacity: 6, interval: 7 },
+    site: Site.ring(meters: 2, collectors: 5, overlap: 3, design),
     round: 9,
     ticks: 200,
-    // A lap is 11 readings, 7 ticks apart, and a straggler waits for up to two.
-    faults: Faults { loss: 21.0, repeat: 13.0, delay: 8, stragglers: 17.0, straggler_delay: 154 },
+    faults: Faults { loss: 21.0, repeat: 13.0, delay: 8, stragglers: 17.0, straggler_laps: 2 },
     crash: 1.5,
     downtime: 19,
     seed: 23,
@@ -213,7 +213,7 @@ fn Simulation.count_lookalikes(self) -> Int {
   @events.count(event => {
     event is :packet(meter, :report(to, :reading(reading)), :arrived | :expired) and {
       collector = @circles[meter].collectors[to]
-      wrap = @setup.design.counter.size
+      wrap = @circles[meter].meter.design.counter.size
       a_lap_later = (reading.stamp.lap + 1) * wrap + reading.stamp.number
       a_lap_later < collector.memory.next
         and not collector.memory.inbox.has(a_lap_later)

@@ -14,6 +14,9 @@ pub data Design {
   interval: Count,  // The fewest ticks from one reading to the next.
 }
 
+// The fewest ticks that a trip around the counter takes.
+pub fn Design.lap_ticks(self) -> Int { @counter.size * @interval }
+
 pub type Meter {
   pub readonly design: Design,
   pub readonly buffer: Deque<Value> = Deque(),

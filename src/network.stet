@@ -11,7 +11,7 @@ pub data Faults {
   repeat: Percent = 0.0,
   delay: Count = 1,  // A packet takes from 1 to this many ticks.
   stragglers: Percent = 0.0,
-  straggler_delay: Int = 1,  // A straggler takes from 1 to this many more.
+  straggler_laps: Count = 1,  // A straggler is held back for up to this many of its meter's laps.
 }
 
 // `is_last` says that no other copy of the packet is still to come.
@@ -31,18 +31,18 @@ pub fn Network.new(faults: Faults, take rng: random.Rng) -> Network { Network { 
 // From now on, each new packet arrives once, on the next tick. Those under way keep their times.
 pub fn Network.mend(edit self) { @faults = Faults {} }
 
-// Returns false if the packet is dropped.
-pub fn Network.carry(edit self, meter: Size, id: PacketId, now: Tick) -> Bool {
+// Returns false if the packet is dropped. A lap of the meter's counter takes `lap` ticks.
+pub fn Network.carry(edit self, meter: Size, id: PacketId, now: Tick, lap: Int) -> Bool {
   @traffic.sent += 1
   if @happens(@faults.loss) {
     @traffic.dropped += 1
     return false
   }
 
-  var last = now + @pick_delay()
+  var last = now + @pick_delay(lap)
   if @happens(@faults.repeat) {
     @traffic.repeated += 1
-    other = now + @pick_delay()
+    other = now + @pick_delay(lap)
     @arrivals.get_or_insert(min(last, other), []).push(Arrival { meter, id, is_last: false })
     last = max(last, other)
   }
@@ -55,11 +55,11 @@ pub fn Network.take_arrivals(edit self, now: Tick) -> List<Arrival> {
   @arrivals.swap_remove(now) else []
 }
 
-fn Network.pick_delay(edit self) -> Int {
+fn Network.pick_delay(edit self, lap: Int) -> Int {
   delay = 1 + @rng.below(@faults.delay)
   if not @happens(@faults.stragglers) { return delay }
   @traffic.held_back += 1
-  delay + 1 + @rng.below(@faults.straggler_delay)
+  delay + 1 + @rng.below(@faults.straggler_laps * lap)
 }
 
 fn Network.happens(edit self, percent: Percent) -> Bool { @rng.chance(percent / 100.0) }

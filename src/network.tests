@@ -1,6 +1,7 @@
-// Sends 1,000 packets at tick 0, and returns what has arrived by tick 100, with its tick.
+// Sends 1,000 packets at tick 0, and returns what has arrived by tick 100, with its tick. A lap
+// takes 5 ticks.
 fn Network.send_many(edit self) -> List<(Int, Arrival)> {
-  for id in 0..1000 { _ = @carry(0, id, 0) }
+  for id in 0..1000 { _ = @carry(0, id, 0, lap: 5) }
   var arrived = List<(Int, Arrival)>()
   for now in 0..=100 {
     for arrival in @take_arrivals(now) { arrived.push((now, arrival)) }
@@ -22,7 +23,7 @@ test "it repeats about as many packets as it's told to, and counts them" {
 }
 
 test "it holds back about as many packets as it's told to, and counts them" {
-  var network = Network(Faults { stragglers: 20.0, straggler_delay: 9 }, random.new(1))
+  var network = Network(Faults { stragglers: 20.0, straggler_laps: 2 }, random.new(1))
   late = network.send_many().count(((tick, _)) => tick > 1)
   expect 160 < late < 240 and network.traffic == Traffic { sent: 1000, held_back: late }
 }
@@ -35,7 +36,7 @@ test "each copy of a repeated packet is counted if it's held back" {
 
 test "delays cover their whole range, and stragglers go beyond it" {
   stragglers = each(0.0, 50.0)
-  var network = Network(Faults { delay: 5, stragglers, straggler_delay: 20 }, random.new(1))
+  var network = Network(Faults { delay: 5, stragglers, straggler_laps: 4 }, random.new(1))
   ticks = network.send_many().map(((tick, _)) => tick)
   expect ticks.size == 1000 and ticks.min() == 1
   expect ticks.max() == if stragglers == 0.0 { 5 } else { 25 }

@@ -3,6 +3,7 @@ import unicode
 import ./circle { Circle, Verdict }
 import ./counter { Position }
 import ./simulation { Simulation }
+import ./site { Site }
 
 // A row of the chart is one lap, or this much of a longer one.
 const max_row_size = 64
@@ -14,16 +15,17 @@ table symbol(verdict: Verdict) -> Str {
 }
 
 pub fn text(simulation: Simulation) -> Text {
+  site = simulation.setup.site
   verdicts = simulation.circles.map(circle => all_verdicts(circle))
   var report = "Readings by lap:number, where . is delivered, X is lost and ? is pending\n\n"
   for meter, circle in simulation.circles {
-    collectors = simulation.setup.collectors_of(meter).map(collector => "{collector}")
-    report.add("m{meter}, heard by {collectors.join(" ")}\n")
+    collectors = site.stations[meter].collectors.map(collector => site.name(:collector(collector)))
+    report.add("{site.name(:meter(meter))}, heard by {collectors.join(" ")}\n")
     report.add(chart(circle, verdicts[meter]))
     report.add("\n")
   }
 
-  "{report}{totals(verdicts)}\n{history(simulation)}"
+  "{report}{totals(site, verdicts)}\n{history(simulation)}"
 }
 
 fn all_verdicts(circle: Circle) -> List<Verdict> {
@@ -61,9 +63,9 @@ fn lost_numbers(row: [Verdict], first_number: Int) -> Text {
   ranges.join(", ")
 }
 
-fn totals(verdicts: [List<Verdict>]) -> Text {
+fn totals(site: Site, verdicts: [List<Verdict>]) -> Text {
   var rows: List<List<Text>> = [["meter", "taken", "delivered", "lost", "pending"]]
-  for meter, of_meter in verdicts { rows.push(totals_row("m{meter}", of_meter)) }
+  for meter, of_meter in verdicts { rows.push(totals_row(site.name(:meter(meter)), of_meter)) }
   rows.push(totals_row("all", verdicts.flat_map(of_meter => of_meter)))
   unicode.format_table(rows, [:left, :right, :right, :right, :right])
 }
@@ -93,6 +95,7 @@ fn history(simulation: Simulation) -> Text {
 pub fn csv(simulation: Simulation) -> Text {
   var csv = "meter,lap,number,verdict,watt_hours,stored_by,taken_at\n"
   for meter, circle in simulation.circles {
+    name = simulation.setup.site.name(:meter(meter))
     for position, verdict in all_verdicts(circle) {
       stamp = circle.meter.design.counter.stamp(position)
       columns = match verdict {
@@ -102,7 +105,7 @@ pub fn csv(simulation: Simulation) -> Text {
       }
 
       taken_at = simulation.taken_at[meter][position]
-      csv.add("m{meter},{stamp.lap},{stamp.number},{columns},{taken_at}\n")
+      csv.add("{name},{stamp.lap},{stamp.number},{columns},{taken_at}\n")
     }
   }
 
@@ -110,10 +113,11 @@ pub fn csv(simulation: Simulation) -> Text {
 }
 
 fn holders(simulation: Simulation, meter: Size, position: Position) -> Text {
+  site = simulation.setup.site
   var names = List<Text>()
   for seat, collector in simulation.circles[meter].collectors {
     if collector.disk.fates.get(position) is some(:stored(_, _)) {
-      names.push("{simulation.setup.collector_at(meter, seat)}")
+      names.push(site.name(site.collector_at(meter, seat)))
     }
   }
 

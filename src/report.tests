@@ -24,11 +24,10 @@ test "a long lap takes several rows, and the next lap starts a new one" {
 
 // Each meter is heard by three of the four collectors. A run that's stopped partway has readings of
 // every kind, and some that only one or two collectors have.
+const design = Design { counter: Counter { size: 5 }, capacity: 2, interval: 3 }
+
 const stormy = Setup {
-  meters: 3,
-  collectors: 4,
-  overlap: 3,
-  design: Design { counter: Counter { size: 5 }, capacity: 2, interval: 3 },
+  site: Site.ring(meters: 3, collectors: 4, overlap: 3, design),
   round: 4,
   ticks: 100,
   faults: Faults { loss: 50.0, delay: 4 },

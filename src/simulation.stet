@@ -6,51 +6,20 @@ import random
 import ./circle { Circle, Packet }
 import ./counter { Position }
 import ./messages { Seat, Tick, Value }
-import ./meter { Count, Design }
+import ./meter { Count }
 import ./network { Arrival, Faults, Network, Percent }
+import ./site { Node, Site }
 
 const max_watt_hours = 9999
 
 pub data Setup {
-  meters: Count,
-  collectors: Count,
-  overlap: Count,  // How many collectors hear each meter.
-  design: Design,
+  site: Site,
   round: Count,  // The ticks from one of a node's rounds to its next.
   ticks: Tick,
   faults: Faults,
   crash: Percent,   // The chance that a node crashes on any one tick.
   downtime: Count,  // A crashed node restarts after 1 to this many ticks.
   seed: u64,
-} where overlap <= collectors
-
-// The collectors stand in a ring, and each meter is heard by a run that starts one further along.
-pub fn Setup.collector_at(self, meter: Size, seat: Seat) -> Node {
-  :collector((meter + seat) % @collectors)
-}
-
-pub fn Setup.collectors_of(self, meter: Size) -> List<Node> {
-  List.filled_by(@overlap, seat => @collector_at(meter, seat))
-}
-
-// Returns who sent one of this meter's packets, and who it's for.
-pub fn Setup.route(self, meter: Size, packet: Packet) -> (Node, Node) {
-  match packet {
-    :report(to, _) => (:meter(meter), @collector_at(meter, to))
-    :request(sender, _) => (@collector_at(meter, sender), :meter(meter))
-    :gossip(sender, to, _) => (@collector_at(meter, sender), @collector_at(meter, to))
-  }
-}
-
-pub type Node = meter(Size) | collector(Size)
-
-pub Node is Shown {
-  fn text(self) -> Text {
-    match self {
-      :meter(index) => "m{index}"
-      :collector(index) => "c{index}"
-    }
-  }
 }
 
 pub type Outcome =
@@ -77,18 +46,21 @@ pub type Simulation {
   pub readonly crashes: Size = 0,
   pub readonly events: List<Event> = [],  // What happened in the last step.
   restarts: Map<Node, Tick> = Map(),  // The nodes that are down, and when each will be back.
+  seats: Map<Size, List<(Size, Seat)>>,  // By collector, so that a crash needs no search.
   carried: List<Size>,  // How many of each circle's packets have been given to the network.
   values: random.Rng,
   luck: random.Rng,
 }
 
 pub fn Simulation.new(setup: Setup) -> Simulation {
+  stations = setup.site.stations
   Simulation {
     setup,
-    circles: List.filled(setup.meters, Circle(setup.design, setup.overlap)),
-    taken_at: List.filled(setup.meters, List<Tick>()),
+    circles: stations.map(station => Circle(station.design, station.collectors.size)),
+    taken_at: List.filled(stations.size, List<Tick>()),
     network: Network(setup.faults, random.stream(setup.seed, 0)),
-    carried: List.filled(setup.meters, 0),
+    seats: setup.site.seats(),
+    carried: List.filled(stations.size, 0),
     values: random.stream(setup.seed, 1),
     luck: random.stream(setup.seed, 2),
   }
@@ -102,13 +74,13 @@ pub fn Simulation.step(edit self) {
   @events.clear()
   if @now == @setup.ticks { @end_faults() }
   if @now < @setup.ticks {
-    for meter in 0..@setup.meters { @crash_or_restart(:meter(meter)) }
-    for collector in 0..@setup.collectors { @crash_or_restart(:collector(collector)) }
+    for meter in 0..@circles.size { @crash_or_restart(:meter(meter)) }
+    for collector in 0..@setup.site.collectors { @crash_or_restart(:collector(collector)) }
   }
 
-  for meter in 0..@setup.meters { @take_reading(meter) }
+  for meter in 0..@circles.size { @take_reading(meter) }
   for arrival in @network.take_arrivals(@now) { @deliver(arrival) }
-  for meter in 0..@setup.meters {
+  for meter in 0..@circles.size {
     @run_rounds(meter)
     @transmit(meter)
     @circles[meter].tick()
@@ -143,10 +115,8 @@ fn Simulation.restart(edit self, node: Node) {
 }
 
 fn Simulation.wipe_memory(edit self, collector: Size) {
-  for seat in 0..@setup.overlap {
-    first_meter = (collector - seat).floor_mod(@setup.collectors)
-    for meter in first_meter..@setup.meters by @setup.collectors { @circles[meter].crash(seat) }
-  }
+  seats = @seats.get(collector) else return
+  for (meter, seat) in seats { @circles[meter].crash(seat) }
 }
 
 fn Simulation.take_reading(edit self, meter: Size) {
@@ -170,7 +140,7 @@ fn Simulation.deliver(edit self, arrival: Arrival) {
 }
 
 fn Simulation.outcome_on_arrival(self, meter: Size, packet: Packet) -> Outcome {
-  (_, receiver) = @setup.route(meter, packet)
+  (_, receiver) = @setup.site.route(meter, packet)
   if not @is_up(receiver) { return :receiver_down }
   if packet is :report(_, :reading(reading)) and reading.has_expired(@now) { return :expired }
   :arrived
@@ -178,8 +148,8 @@ fn Simulation.outcome_on_arrival(self, meter: Size, packet: Packet) -> Outcome {
 
 fn Simulation.run_rounds(edit self, meter: Size) {
   if @has_round(:meter(meter)) { @circles[meter].announce() }
-  for seat in 0..@setup.overlap {
-    collector = @setup.collector_at(meter, seat)
+  for seat in 0..@circles[meter].collectors.size {
+    collector = @setup.site.collector_at(meter, seat)
     if not @has_round(collector) { continue }
     for position in @circles[meter].run_round(seat) {
       @events.push(:declared_lost(by: collector, meter, position))
@@ -197,8 +167,9 @@ fn Simulation.has_round(self, node: Node) -> Bool {
 }
 
 fn Simulation.transmit(edit self, meter: Size) {
+  lap = @circles[meter].meter.design.lap_ticks()
   for id in @carried[meter]..@circles[meter].sent {
-    if @network.carry(meter, id, @now) { continue }
+    if @network.carry(meter, id, @now, lap) { continue }
     @events.push(:packet(meter, packet: @circles[meter].in_flight[id], outcome: :dropped))
     @circles[meter].discard(id)
   }

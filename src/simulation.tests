@@ -2,13 +2,23 @@ import ./audit { Audit }
 import ./circle { Verdict }
 import ./collector { Collector, Memory }
 import ./counter { Counter }
+import ./meter { Design }
+import ./site { Station }
+
+const usual = Design { counter: Counter { size: 4 }, capacity: 3, interval: 4 }
+
+fn ring(
+  meters: Count = 3,
+  collectors: Count = 3,
+  overlap: Count = 2,
+  design: Design = usual,
+) -> Site {
+  Site.ring(meters, collectors, overlap, design)
+}
 
 // Three meters take 30 readings each, and nothing goes wrong.
 const calm = Setup {
-  meters: 3,
-  collectors: 3,
-  overlap: 2,
-  design: Design { counter: Counter { size: 4 }, capacity: 3, interval: 4 },
+  site: ring(),
   round: 3,
   ticks: 120,
   faults: Faults {},
@@ -17,11 +27,11 @@ const calm = Setup {
   seed: 1,
 }
 
-const storm = Faults { loss: 50.0, repeat: 20.0, delay: 6, stragglers: 10.0, straggler_delay: 40 }
+const storm = Faults { loss: 50.0, repeat: 20.0, delay: 6, stragglers: 10.0, straggler_laps: 3 }
 
 // Runs to the end, and checks the rules after every tick.
 fn audited(setup: Setup) -> Simulation {
-  var simulation = Simulation(setup), audits = List.filled(setup.meters, Audit())
+  var simulation = Simulation(setup), audits = setup.site.stations.map(_ => Audit())
   while not simulation.is_over() {
     expect simulation.now < setup.ticks + 100
     simulation.step()
@@ -50,15 +60,21 @@ test "if nothing gets through, only what's in the buffer at the end is delivered
 }
 
 test "a buffer that never fills loses nothing, whatever goes wrong" (seed: u64) {
-  design = Design { ..calm.design, capacity: 30 }
-  expect not audited(Setup { ..calm, design, faults: storm, crash: 5.0, seed })
+  design = Design { ..usual, capacity: 30 }
+  expect not audited(Setup { ..calm, site: ring(design: design), faults: storm, crash: 5.0, seed })
     .verdicts()
     .has(:lost)
 }
 
 test "an outage that's longer than a round's window is settled too" {
-  design = Design { ..calm.design, capacity: 300, interval: 1 }
-  setup = Setup { ..calm, meters: 1, design, ticks: 700, faults: Faults { loss: 100.0 } }
+  design = Design { ..usual, capacity: 300, interval: 1 }
+  setup = Setup {
+    ..calm,
+    site: ring(meters: 1, design: design),
+    ticks: 700,
+    faults: Faults { loss: 100.0 },
+  }
+
   expect audited(setup).verdicts().count(verdict => verdict == :lost) == 400
 }
 
@@ -67,7 +83,7 @@ test "a meter that's down takes no readings" {
 }
 
 test "a collector's crash wipes its memory of every meter, and nobody else's" {
-  var simulation = Simulation(Setup { ..calm, meters: 5, collectors: 4, round: 100 })
+  var simulation = Simulation(Setup { ..calm, site: ring(meters: 5, collectors: 4), round: 100 })
   for _ in 0..2 { simulation.step() }
   simulation.wipe_memory(1)
   expect simulation.circles.map(circle => circle.collectors.map(each => each.memory.inbox.size))
@@ -75,7 +91,7 @@ test "a collector's crash wipes its memory of every meter, and nobody else's" {
 }
 
 test "in a run, a crash costs a collector its memory, and a meter nothing but time" (seed: u64) {
-  setup = Setup { ..calm, meters: 4, faults: storm, crash: 10.0, downtime: 5, seed }
+  setup = Setup { ..calm, site: ring(meters: 4), faults: storm, crash: 10.0, downtime: 5, seed }
   var simulation = Simulation(setup), down = Set<Node>()
   for _ in 0..setup.ticks {
     earlier = simulation.circles
@@ -105,8 +121,9 @@ test "in a run, a crash costs a collector its memory, and a meter nothing but ti
 
 test "in a run, a reading that arrived is lost if a crash comes before it's saved" {
   // Each copy arrives a tick after it's sent, and is pushed out long before it could be asked for.
-  design = Design { ..calm.design, capacity: 1, interval: 2 }
-  setup = Setup { ..calm, meters: 1, overlap: 1, design, round: 10, crash: 5.0, downtime: 1 }
+  design = Design { ..usual, capacity: 1, interval: 2 }
+  site = ring(meters: 1, overlap: 1, design: design)
+  setup = Setup { ..calm, site, round: 10, crash: 5.0, downtime: 1 }
   var simulation = Simulation(setup), unsaved = List<Position>(), wiped = List<Position>()
   for _ in 0..setup.ticks {
     simulation.step()
@@ -187,7 +204,8 @@ fn Collector.has_own_copy(self, position: Position) -> Bool {
 }
 
 test "a copy that's said to arrive is kept or already stored, and no other is kept" (seed: u64) {
-  var simulation = Simulation(Setup { ..calm, meters: 1, faults: storm, crash: 2.0, seed })
+  var simulation =
+    Simulation(Setup { ..calm, site: ring(meters: 1), faults: storm, crash: 2.0, seed })
   while not simulation.is_over() {
     earlier = simulation.circles[0]
     simulation.step()
@@ -195,7 +213,7 @@ test "a copy that's said to arrive is kept or already stored, and no other is ke
     var arrived = Set<(Seat, Position)>()
     for event in simulation.events {
       if event is :packet(_, :report(to, :reading(reading)), :arrived) {
-        arrived.add((to, calm.design.counter.position(reading.stamp)))
+        arrived.add((to, usual.counter.position(reading.stamp)))
       }
     }
 
@@ -209,6 +227,26 @@ test "a copy that's said to arrive is kept or already stored, and no other is ke
       }
     }
   }
+}
+
+test "each meter's stragglers are held back for up to its own laps" {
+  // A lap takes 4 ticks for one meter, and 12 for the other.
+  stations = [1, 3].map(size => Station {
+    design: Design { ..usual, counter: Counter { size } },
+    collectors: [0, 1],
+  })
+
+  faults = Faults { stragglers: 100.0, straggler_laps: 2 }
+  var simulation = Simulation(Setup { ..calm, site: Site { stations, collectors: 2 }, faults })
+  var ages = List.filled(2, Map<Int, Int>())
+  for _ in 0..calm.ticks {
+    simulation.step()
+    for meter, circle in simulation.circles {
+      for id, _ in circle.in_flight { ages[meter].increment(id) }
+    }
+  }
+
+  expect ages.map(of_meter => of_meter.values().max()) == [some(1 + 8), some(1 + 24)]
 }
 
 test "a packet is let go once its last copy has arrived" {
@@ -235,7 +273,7 @@ test "a node neither hears nor speaks between its crash and its restart" (seed: 
         :took(meter, _, _) => expect not down.has(:meter(meter))
         :packet(meter, packet, outcome) => {
           // A packet is dropped on the tick that it's sent.
-          (sender, receiver) = setup.route(meter, packet)
+          (sender, receiver) = setup.site.route(meter, packet)
           if outcome == :dropped {
             expect not down.has(sender)
           } else {
@@ -262,15 +300,14 @@ test "the rules hold and all is settled in any weather" (
   weather: Weather,
   seed: u64,
 ) {
+  design = Design {
+    counter: Counter { size: shape.wrap },
+    capacity: shape.capacity,
+    interval: shape.interval,
+  }
+
   _ = audited(Setup {
-    meters: 2,
-    collectors: shape.overlap + shape.others,
-    overlap: shape.overlap,
-    design: Design {
-      counter: Counter { size: shape.wrap },
-      capacity: shape.capacity,
-      interval: shape.interval,
-    },
+    site: ring(2, shape.overlap + shape.others, shape.overlap, design),
     round: shape.round,
     ticks: 60,
     faults: Faults {
@@ -278,7 +315,7 @@ test "the rules hold and all is settled in any weather" (
       repeat: F64(weather.repeat * 25),
       delay: weather.delay,
       stragglers: F64(weather.stragglers * 25),
-      straggler_delay: 40,
+      straggler_laps: 40.ceil_div(design.lap_ticks()),
     },
     crash: F64(weather.crash * 5),
     downtime: 15,

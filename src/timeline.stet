@@ -1,28 +1,36 @@
 // Describes a run's events, a line for each.
 import ./circle { Packet }
-import ./counter { Counter }
+import ./counter { Counter, Position, Stamp }
 import ./messages { Gossip, Span, Tick }
-import ./simulation { Event, Outcome, Setup }
+import ./simulation { Event, Outcome }
+import ./site { Site }
 
-pub fn lines(setup: Setup, tick: Tick, events: [Event]) -> Text {
+pub fn lines(site: Site, tick: Tick, events: [Event]) -> Text {
   label = "{tick}".pad_start(5)
-  events.map(event => "{label}  {describe(setup, event)}\n").join("")
+  events.map(event => "{label}  {describe(site, event)}\n").join("")
 }
 
-fn describe(setup: Setup, event: Event) -> Text {
-  counter = setup.design.counter
+fn describe(site: Site, event: Event) -> Text {
   match event {
-    :crashed(node) => "{node} crashes"
-    :restarted(node) => "{node} restarts"
-    :took(meter, position, value) => "m{meter} takes {counter.stamp(position)} = {value}"
-    :pushed_out(meter, position) => "m{meter} pushes out {counter.stamp(position)}"
-    :declared_lost(by, meter, position) => "{by} declares m{meter} {counter.stamp(position)} lost"
+    :crashed(node) => "{site.name(node)} crashes"
+    :restarted(node) => "{site.name(node)} restarts"
+    :took(meter, position, value) =>
+      "{site.name(:meter(meter))} takes {stamp(site, meter, position)} = {value}"
+    :pushed_out(meter, position) =>
+      "{site.name(:meter(meter))} pushes out {stamp(site, meter, position)}"
+    :declared_lost(by, meter, position) =>
+      "{site.name(by)} declares {site.name(:meter(meter))} {stamp(site, meter, position)} lost"
     :packet(meter, packet, outcome) => {
-      (sender, receiver) = setup.route(meter, packet)
-      "{sender} > {receiver}  {content(counter, meter, packet)}{remark(outcome)}"
+      (sender, receiver) = site.route(meter, packet)
+      route = "{site.name(sender)} > {site.name(receiver)}"
+      "{route}  {content(site, meter, packet)}{remark(outcome)}"
     }
     :faults_ended => "the faults and the readings stop"
   }
+}
+
+fn stamp(site: Site, meter: Size, position: Position) -> Stamp {
+  site.stations[meter].design.counter.stamp(position)
 }
 
 table remark(outcome: Outcome) -> Str {
@@ -32,13 +40,16 @@ table remark(outcome: Outcome) -> Str {
   :receiver_down => "  (receiver is down)"
 }
 
-fn content(counter: Counter, meter: Size, packet: Packet) -> Text {
+fn content(site: Site, meter: Size, packet: Packet) -> Text {
   match packet {
     :report(_, :reading(reading)) => "reading {reading.stamp} = {reading.value}"
     :report(_, :holding(oldest, next)) => "holding {oldest}..{next}"
     :request(_, :acknowledge(before)) => "acknowledge ..{before}"
     :request(_, :resend(first, before)) => "resend {first}..{before}"
-    :gossip(_, _, gossip) => "for m{meter}, {gossip_content(counter, gossip)}"
+    :gossip(_, _, gossip) => {
+      counter = site.stations[meter].design.counter
+      "for {site.name(:meter(meter))}, {gossip_content(counter, gossip)}"
+    }
   }
 }
 

@@ -1,25 +1,13 @@
-import ./counter { Stamp }
 import ./messages { Reading, Summary }
 import ./meter { Design }
-import ./network { Faults }
 
 // The counter wraps at 4, and m1 is heard by c1 and c2, in seats 0 and 1.
-const setup = Setup {
-  meters: 2,
-  collectors: 3,
-  overlap: 2,
-  design: Design { counter: Counter { size: 4 }, capacity: 3, interval: 1 },
-  round: 1,
-  ticks: 100,
-  faults: Faults {},
-  crash: 0.0,
-  downtime: 1,
-  seed: 1,
-}
+const design = Design { counter: Counter { size: 4 }, capacity: 3, interval: 1 }
+const ring = Site.ring(meters: 2, collectors: 3, overlap: 2, design)
 
 fn at(lap: Size, number: Size) -> Stamp { Stamp { lap, number } }
 
-fn event_line(event: Event) -> Text { describe(setup, event) }
+fn event_line(event: Event) -> Text { describe(ring, event) }
 
 test event_line {
   :crashed(:collector(2))                 => "c2 crashes"
@@ -54,7 +42,7 @@ test gossip_line {
 
 test "each line has its tick, and says why a packet didn't arrive" {
   packet = Packet.report(to: 0, report: :reading(reading))
-  expect lines(setup, 12, [:packet(1, packet, :dropped), :packet(1, packet, :receiver_down)])
+  expect lines(ring, 12, [:packet(1, packet, :dropped), :packet(1, packet, :receiver_down)])
     == "   12  m1 > c1  reading 1:2 = 70  (dropped)\n"
       + "   12  m1 > c1  reading 1:2 = 70  (receiver is down)\n"
 }

@@ -1,0 +1,60 @@
+// Which meters and collectors there are, and who hears whom.
+import ./circle { Packet }
+import ./messages { Seat }
+import ./meter { Count, Design }
+
+// Meters and collectors are each numbered from 0.
+pub type Node = meter(Size) | collector(Size)
+
+// One meter: how it's built, and the collectors that hear it, by seat.
+pub data Station { design: Design, collectors: List<Size> }
+
+pub data Site {
+  stations: List<Station>,  // By meter.
+  collectors: Size,         // How many there are, including those that hear no meter.
+}
+
+// The collectors stand in a ring, and each meter is heard by a run that starts one further along.
+pub fn Site.ring(meters: Count, collectors: Count, overlap: Count, design: Design) -> Site {
+  require overlap <= collectors
+
+  stations = List.filled_by(meters, meter => Station {
+    design,
+    collectors: List.filled_by(overlap, seat => Size((meter + seat) % collectors)),
+  })
+
+  Site { stations, collectors }
+}
+
+pub fn Site.name(self, node: Node) -> Text {
+  match node {
+    :meter(index) => "m{index}"
+    :collector(index) => "c{index}"
+  }
+}
+
+pub fn Site.collector_at(self, meter: Size, seat: Seat) -> Node {
+  :collector(@stations[meter].collectors[seat])
+}
+
+// Returns who sent one of this meter's packets, and who it's for.
+pub fn Site.route(self, meter: Size, packet: Packet) -> (Node, Node) {
+  match packet {
+    :report(to, _) => (:meter(meter), @collector_at(meter, to))
+    :request(sender, _) => (@collector_at(meter, sender), :meter(meter))
+    :gossip(sender, to, _) => (@collector_at(meter, sender), @collector_at(meter, to))
+  }
+}
+
+// Returns the meters that each collector hears, with its seat at each. One that hears none is left
+// out.
+pub fn Site.seats(self) -> Map<Size, List<(Size, Seat)>> {
+  var seats = Map<Size, List<(Size, Seat)>>()
+  for meter, station in @stations {
+    for seat, collector in station.collectors {
+      seats.get_or_insert(collector, []).push((meter, seat))
+    }
+  }
+
+  seats
+}
