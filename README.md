@@ -42,6 +42,23 @@ A run is held in memory: a million readings from three meters take about 3 secon
 from 10,000 meters about 40 seconds and 330 MB. Each meter needs about 2 KB besides. Time grows with
 the square of `--overlap`, and every tick is simulated, so a huge `--round` is slow to settle.
 
+## Your own site
+`--site FILE` replaces the ring, so it can't be used with `--meters`, `--collectors` or `--overlap`.
+
+    collector north
+    collector south
+    meter pump south north buffer=8 interval=2 wrap=16
+    meter flat-2b north   # the options' buffer, interval and wrap
+
+Spaces or tabs part words, `#` starts a comment, and blank lines are skipped.
+- **`collector NAME`** declares a collector, which may hear no meter. A name is ASCII letters, digits,
+  `-` and `_`. It's unique among all nodes, and is declared on a line before any use.
+- **`meter NAME COLLECTOR...`** declares a meter and who hears it, and then any of its three settings.
+  Meters are shown in the file's order, and each one's collectors in the order of its line.
+
+A file that can't be read, has no meter or has a wrong line exits with 2, and the message names the
+first such line.
+
 ## How it works
 - **Laps.** A meter counts its trips around the counter, and every number travels with its lap.
 - **A meter** (src/meter.stet) sends each reading, says each round what its buffer holds, resends

@@ -1,20 +1,25 @@
 // Reads the command line, runs the simulation and prints the result.
 import cli
 import io
+import system
 import ./counter { Counter, CounterSize }
 import ./meter { Count, Design }
 import ./network { Faults, Percent }
 import ./report
 import ./simulation { Setup, Simulation }
 import ./site { Site }
+import ./site_file { Mistake }
 import ./timeline
+
+const ring_size = 3
 
 type Ticks = Int where 0 <= it <= 1_000_000_000
 
 // Simulates meters and collectors on an unreliable network, and shows which readings arrived.
 data Options {
-  meters: Count = 3,       // how many meters
-  collectors: Count = 3,   // how many collectors
+  site: cli.File?,         // a file that describes the site, in place of the ring
+  meters: Count?,          // how many meters (3 by default)
+  collectors: Count?,      // how many collectors (3 by default)
   overlap: Count?,         // how many collectors hear each meter (2, if there are that many)
   wrap: CounterSize = 32,  // how many numbers a meter's counter has
   buffer: Count = 4,       // how many readings a meter holds
@@ -33,15 +38,28 @@ data Options {
   csv: Bool,               // print a line for each reading in place of the chart
   trace: Bool,             // print every event before the chart
 }
-  where (overlap else 1) <= collectors, "--overlap is above --collectors",
+  where site is none or (meters is none and collectors is none and overlap is none),
+    "--site can't be used with --meters, --collectors or --overlap",
+    (overlap else 1) <= (collectors else ring_size), "--overlap is above --collectors",
     not (csv and trace), "--csv and --trace can't be used together"
 
 Options is cli.Cli
 
-fn Options.setup(self) -> Setup {
+fn Options.load_site(self) -> Site {
   design = Design { counter: Counter { size: @wrap }, capacity: @buffer, interval: @interval }
+  if @site is some(file) {
+    // Bytes that aren't UTF-8 are harmless in a comment, and anywhere else they're a line's
+    // mistake.
+    return site_file.parse(io.read(file.path()).utf8_lossy(), design)
+  }
+
+  collectors = @collectors else ring_size
+  Site.ring(@meters else ring_size, collectors, @overlap else min(2, collectors), design)
+}
+
+fn Options.setup(self) -> Setup {
   Setup {
-    site: Site.ring(@meters, @collectors, @overlap else min(2, @collectors), design),
+    site: @load_site(),
     round: @round,
     ticks: @ticks,
     faults: Faults {
@@ -61,8 +79,8 @@ fn Options.is_done(self, simulation: Simulation) -> Bool {
   if @snapshot { simulation.now == @ticks } else { simulation.is_over() }
 }
 
-fn run(options: Options, print: fn([u8]) fails io.Error) {
-  var simulation = Simulation(options.setup())
+fn run(options: Options, take setup: Setup, print: fn([u8]) fails io.Error) {
+  var simulation = Simulation(setup)
   while not options.is_done(simulation) {
     tick = simulation.now
     simulation.step()
@@ -76,7 +94,16 @@ fn run(options: Options, print: fn([u8]) fails io.Error) {
 
 fn main() -> u8 {
   options = cli.read<Options>("gaps") catch e { return cli.report(e) }
-  io.with_stdout(print => run(options, print)) catch e {
+  setup = options.setup() catch e {
+    message = match e {
+      io.Error(error) => error.unquoted()
+      Mistake(mistake) => "{options.site?.text() else "--site"}: {mistake.message()}"
+    }
+
+    return io.report(2, "gaps: {system.unquoted_line(message)}")
+  }
+
+  io.with_stdout(print => run(options, setup, print)) catch e {
     return io.report(1, "gaps: the output is incomplete: {e}")
   }
 

@@ -1,5 +1,6 @@
 // These tests run the real main on a simulated machine.
-import server/scenarios { CommandResult, run_command }
+import system { FakeEnv }
+import server/scenarios { CommandResult, run_command, write_file }
 import ./audit { Audit }
 
 fn with_tool(scene: fn()) { scenarios.run(main, autostart: false, scene) }
@@ -126,7 +127,9 @@ const unusual = "--meters 2 --collectors 5 --overlap 3 --wrap 11 --buffer 6 --in
   + " --seed 23"
 
 fn setup_of(arguments: Str) -> Setup {
-  cli.parse<Options>("gaps", arguments.words().list()).setup()
+  with Env = FakeEnv { arguments: arguments.words().map(word => "{word}") } {
+    cli.given<Options>().setup()
+  }
 }
 
 test "each option sets its own part of the run" {
@@ -248,5 +251,93 @@ test "options that make no sense are refused" with scenarios {
     expect run_command("--loss 101") == refusal("--loss: has to be from 0 to 100")
     expect run_command("--wrap 0") == refusal("--wrap must be 1 to 4294967296")
     expect run_command("--buffer 0") == refusal("--buffer must be 1 to 1000000000")
+  })
+}
+
+fn run_site(site: [u8], options: Str) -> CommandResult {
+  write_file("site.txt", site)
+  run_command("--site site.txt {options}")
+}
+
+type Few = Int where 1 <= it <= 4
+
+test "a file that spells out a ring gives exactly the ring's run" (
+  meters: Few,
+  collectors: Few,
+  most_overlap: Few,
+  seed: u64,
+) with scenarios {
+  overlap = min(most_overlap, collectors)
+  var site = ""
+  for collector in 0..collectors { site.add("collector c{collector}\n") }
+  for meter in 0..meters {
+    names = List.filled_by(overlap, seat => "c{(meter + seat) % collectors}")
+    site.add("meter m{meter} {names.join(" ")}\n")
+  }
+
+  ring = "--meters {meters} --collectors {collectors} --overlap {overlap}"
+  with_tool(() => {
+    for output in ["--trace", "--csv"] {
+      options = "{output} --ticks 25 --wrap 3 --buffer 2 --interval 3 --crash 5 --seed {seed}"
+      expect run_site(site, options)
+        == CommandResult { stdout: run_command("{ring} {options}").stdout }
+    }
+  })
+}
+
+test "the README's example is the same with its ring spelled out" with scenarios {
+  site = "collector c0\ncollector c1\ncollector c2\nmeter m0 c0 c1\nmeter m1 c1 c2\n"
+  with_tool(() => {
+    expect run_site(site, "--ticks 400") == run_command("--meters 2 --ticks 400")
+  })
+}
+
+test "a site's names and each meter's own settings are in every output" with scenarios {
+  site = """
+    collector north
+    collector south
+    meter pump north south wrap=3 buffer=1
+    meter well south north wrap=3 buffer=1
+    """
+  with_tool(() => {
+    for output in ["--trace", "--csv"] {
+      options = "{output} --ticks 60 --loss 60 --crash 3"
+      ring = run_command("{options} --meters 2 --collectors 2 --wrap 3 --buffer 1").stdout
+      renamed = ring
+        .replace("m0", "pump")
+        .replace("m1", "well")
+        .replace("c0", "north")
+        .replace("c1", "south")
+      expect run_site(site, options).stdout.words().list() == renamed.words().list()
+    }
+  })
+}
+
+test "a site file that's wrong is refused, with its name and its first wrong line" with scenarios {
+  with_tool(() => {
+    expect run_site("collector north\n\nmeter pump south\nmeter", "--trace") == CommandResult {
+      exit_code: 2,
+      stderr: "gaps: site.txt: line 3: 'south' isn't declared on an earlier line\n",
+    }
+
+    expect run_site("collector north\n", "")
+      == CommandResult { exit_code: 2, stderr: "gaps: site.txt: the site has no meter\n" }
+    expect run_command("--site other.txt")
+      == CommandResult { exit_code: 2, stderr: "gaps: other.txt: no such file or folder\n" }
+  })
+}
+
+test "bytes that aren't UTF-8 are a mistake only outside a comment" with scenarios {
+  with_tool(() => {
+    expect run_site(concat(["collector a\nmeter b a # ", [0xfc]]), "--ticks 1").exit_code == 0
+    expect run_site(concat(["collector a\nmeter b", [0xfc], " a"]), "").stderr.contains("line 2: ")
+  })
+}
+
+test "a site is refused with the ring's options, even at their defaults" with scenarios {
+  option = each("--meters 3", "--collectors 3", "--overlap 2", "--overlap 4")
+  with_tool(() => {
+    expect run_site("collector north\nmeter pump north\n", option)
+      == refusal("--site can't be used with --meters, --collectors or --overlap")
   })
 }

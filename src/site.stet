@@ -10,8 +10,9 @@ pub type Node = meter(Size) | collector(Size)
 pub data Station { design: Design, collectors: List<Size> }
 
 pub data Site {
-  stations: List<Station>,  // By meter.
-  collectors: Size,         // How many there are, including those that hear no meter.
+  stations: List<Station>,         // By meter.
+  collectors: Size,                // How many there are, including those that hear no meter.
+  names: Map<Node, Text> = Map(),  // A ring has none, and its nodes go by their numbers.
 }
 
 // The collectors stand in a ring, and each meter is heard by a run that starts one further along.
@@ -27,7 +28,7 @@ pub fn Site.ring(meters: Count, collectors: Count, overlap: Count, design: Desig
 }
 
 pub fn Site.name(self, node: Node) -> Text {
-  match node {
+  @names.get(node) else match node {
     :meter(index) => "m{index}"
     :collector(index) => "c{index}"
   }

@@ -40,6 +40,14 @@ test gossip_line {
   :share(5, :lost)                                  => "c2 > c1  for m1, share 1:1 lost"
 }
 
+test "each meter's readings are numbered by its own counter" {
+  var site = ring
+  site.stations[1].design.counter = Counter { size: 5 }
+  expect describe(site, :pushed_out(meter: 0, position: 6)) == "m0 pushes out 1:2"
+  expect describe(site, :pushed_out(meter: 1, position: 6)) == "m1 pushes out 1:1"
+  expect content(site, 1, :gossip(0, 1, :share(6, :lost))) == "for m1, share 1:1 lost"
+}
+
 test "each line has its tick, and says why a packet didn't arrive" {
   packet = Packet.report(to: 0, report: :reading(reading))
   expect lines(ring, 12, [:packet(1, packet, :dropped), :packet(1, packet, :receiver_down)])

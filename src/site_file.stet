@@ -1,0 +1,117 @@
+// Reads the file that `--site` names. README.md describes it.
+import ./counter { Counter, CounterSize }
+import ./meter { Count, Design }
+import ./site { Node, Site, Station }
+
+const blanks = ascii_set(" \t")
+const name_bytes = ascii_set_where(c => c is 'a'..='z' | 'A'..='Z' | '0'..='9' | '-' | '_')
+
+pub type Mistake = on_line(number: Size, problem: Text) | no_meter
+
+pub fn Mistake.message(self) -> Text {
+  match self {
+    :on_line(number, problem) => "line {number}: {problem}"
+    :no_meter => "the site has no meter"
+  }
+}
+
+// What's wrong with the line that's being read.
+type Problem { text: Text }
+
+fn problem(text: Str) -> Problem { Problem { text } }
+
+// What the lines so far have said.
+type Reader {
+  defaults: Design,
+  site: Site = Site { stations: [], collectors: 0 },
+  nodes: Map<Text, Node> = Map(),  // By name.
+}
+
+// A meter has the settings in `defaults` that its line doesn't give.
+pub fn parse(text: Str, defaults: Design) -> Site {
+  var reader = Reader { defaults }
+  for index, line in text.lines() {
+    (statement, _) = line.cut('#')
+    words = statement.split_in(blanks).filter(word => not word.is_empty())
+    reader.read_line(words) catch e { fail Mistake.on_line(index + 1, e.text) }
+  }
+
+  if reader.site.stations.is_empty() { fail Mistake.no_meter }
+  reader.site
+}
+
+fn Reader.read_line(edit self, words: [Str]) {
+  match words {
+    [] => {}
+    ["collector", name] => {
+      @declare(name, :collector(@site.collectors))
+      @site.collectors += 1
+    }
+    ["collector", ..] => fail problem("expected collector NAME")
+    ["meter", name, _, ..] => @read_meter(name, words[2..])
+    ["meter", ..] => fail problem("expected meter NAME COLLECTOR... [SETTING=N]...")
+    [word, ..] => fail problem("expected collector or meter, but found '{word}'")
+  }
+}
+
+fn Reader.declare(edit self, name: Str, node: Node) {
+  if not name.bytes.all(byte => name_bytes.has(byte)) {
+    fail problem("'{name}' isn't a name, which has only ASCII letters, digits, - and _")
+  }
+
+  if @nodes.has(name) { fail problem("'{name}' is already declared") }
+  @nodes[name] = node
+  @site.names[node] = name
+}
+
+fn Reader.find(self, name: Str) -> Node {
+  @nodes.get(name) else fail problem("'{name}' isn't declared on an earlier line")
+}
+
+fn Reader.read_meter(edit self, name: Str, words: [Str]) {
+  seats = words.find_where(word => word.has('=')) else words.size
+  if seats == 0 {
+    fail problem("a meter needs a collector before its settings")
+  }
+
+  var collectors = Set<Size>()
+  for word in words[..seats] {
+    :collector(collector) = @find(word) else fail problem("'{word}' isn't a collector")
+    if collectors.has(collector) { fail problem("the collector '{word}' is repeated") }
+    collectors.add(collector)
+  }
+
+  design = read_settings(words[seats..], @defaults)
+  @declare(name, :meter(@site.stations.size))
+  @site.stations.push(Station { design, collectors: collectors.keys() })
+}
+
+fn read_settings(words: [Str], defaults: Design) -> Design {
+  var design = defaults, given = Set<Text>()
+  for word in words {
+    (setting, some(value)) =
+      word.cut('=') else fail problem("'{word}' follows a setting, but collectors come first")
+    if given.has(setting) { fail problem("the setting '{setting}' is repeated") }
+    given.add(setting)
+    match setting {
+      "buffer" => design.capacity = read_count(setting, value)
+      "interval" => design.interval = read_count(setting, value)
+      "wrap" => design.counter = Counter { size: read_wrap(value) }
+      else => fail problem("expected buffer, interval or wrap, but found '{word}'")
+    }
+  }
+
+  design
+}
+
+fn read_count(setting: Str, word: Str) -> Count {
+  Count.of(read_number(setting, word)) else fail problem("{setting} must be 1 to 1000000000")
+}
+
+fn read_wrap(word: Str) -> CounterSize {
+  CounterSize.of(read_number("wrap", word)) else fail problem("wrap must be 1 to 4294967296")
+}
+
+fn read_number(what: Str, word: Str) -> Int {
+  word.to_int() else fail problem("{what} must be a whole number in its range, but is '{word}'")
+}
