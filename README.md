@@ -49,12 +49,19 @@ the square of `--overlap`, and every tick is simulated, so a huge `--round` is s
     collector south
     meter pump south north buffer=8 interval=2 wrap=16
     meter flat-2b north   # the options' buffer, interval and wrap
+    down north 100 400
 
 Spaces or tabs part words, `#` starts a comment, and blank lines are skipped.
 - **`collector NAME`** declares a collector, which may hear no meter. A name is ASCII letters, digits,
   `-` and `_`. It's unique among all nodes, and is declared on a line before any use.
 - **`meter NAME COLLECTOR...`** declares a meter and who hears it, and then any of its three settings.
   Meters are shown in the file's order, and each one's collectors in the order of its line.
+- **`down NODE FROM TO`** holds a meter or collector down from tick FROM until just before TO, as a
+  crash does. Outages and random crashes that overlap or touch count as one crash.
+
+FROM and TO are from 0 to 1000000000, and FROM is less. Incidents can be in any order, and they end
+at `--ticks`. Random faults still happen, unless you pass `--calm`. That makes `--loss`, `--repeat`,
+`--stragglers` and `--crash` default to 0, and `--delay` to 1.
 
 A file that can't be read, has no meter or has a wrong line exits with 2, and the message names the
 first such line.

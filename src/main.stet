@@ -8,12 +8,10 @@ import ./network { Faults, Percent }
 import ./report
 import ./simulation { Setup, Simulation }
 import ./site { Site }
-import ./site_file { Mistake }
+import ./site_file { Mistake, Ticks }
 import ./timeline
 
 const ring_size = 3
-
-type Ticks = Int where 0 <= it <= 1_000_000_000
 
 // Simulates meters and collectors on an unreliable network, and shows which readings arrived.
 data Options {

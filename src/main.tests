@@ -341,3 +341,74 @@ test "a site is refused with the ring's options, even at their defaults" with sc
       == refusal("--site can't be used with --meters, --collectors or --overlap")
   })
 }
+
+test "an outage loses what only that collector hears, beyond what the buffer holds" with scenarios {
+  site = """
+    # North is out for 60 ticks.
+    collector north
+    collector south
+    collector spare
+
+    meter pump south north interval=10 wrap=8
+    meter flat-2b north   # the options' buffer, interval and wrap
+    meter Mill_7\tnorth\twrap=16 buffer=14
+    down north 20 80
+    """
+  output = """
+    Readings by lap:number, where . is delivered, X is lost and ? is pending
+
+    pump, heard by south north
+      0:0  ........
+      1:0  ....
+
+    flat-2b, heard by north
+      0:0  ....XXXXXXXXX...........  lost 4-12
+
+    Mill_7, heard by north
+      0:0  ................
+      1:0  ........
+
+    meter    taken  delivered  lost  pending
+    pump        12         12     0        0
+    flat-2b     24         15     9        0
+    Mill_7      24         24     0        0
+    all         60         51     9        0
+
+    Settled after 120 ticks and 1 crash, with seed 1.
+    Packets: 335 sent, 0 dropped, 0 repeated, 0 held back.
+
+    """
+  with_tool(() => {
+    expect run_site(site, "--calm --ticks 120") == CommandResult { stdout: output }
+  })
+}
+
+test "outages that overlap or touch are one crash, and all end at --ticks" with scenarios {
+  site = """
+    collector hub
+    meter pump hub buffer=2
+    down hub 30 40
+    down hub 10 20
+    down hub 20 35
+    down hub 12 15
+    down pump 70 1000000000
+    down hub 80 90
+    """
+  output = """
+    Readings by lap:number, where . is delivered, X is lost and ? is pending
+
+    pump, heard by hub
+      0:0  ..XXXXXX......  lost 2-7
+
+    meter  taken  delivered  lost  pending
+    pump      14          8     6        0
+    all       14          8     6        0
+
+    Settled after 80 ticks and 2 crashes, with seed 1.
+    Packets: 47 sent, 0 dropped, 0 repeated, 0 held back.
+
+    """
+  with_tool(() => {
+    expect run_site(site, "--calm --ticks 80") == CommandResult { stdout: output }
+  })
+}

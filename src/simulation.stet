@@ -8,6 +8,7 @@ import ./counter { Position }
 import ./messages { Seat, Tick, Value }
 import ./meter { Count }
 import ./network { Arrival, Faults, Network, Percent }
+import ./schedule { Schedule }
 import ./site { Node, Site }
 
 const max_watt_hours = 9999
@@ -45,7 +46,9 @@ pub type Simulation {
   pub readonly now: Tick = 0,
   pub readonly crashes: Size = 0,
   pub readonly events: List<Event> = [],  // What happened in the last step.
-  restarts: Map<Node, Tick> = Map(),  // The nodes that are down, and when each will be back.
+  down: Set<Node> = Set(),
+  schedule: Schedule,
+  recoveries: Map<Node, Tick> = Map(),  // When each random crash lets its node go.
   seats: Map<Size, List<(Size, Seat)>>,  // By collector, so that a crash needs no search.
   carried: List<Size>,  // How many of each circle's packets have been given to the network.
   values: random.Rng,
@@ -59,6 +62,7 @@ pub fn Simulation.new(setup: Setup) -> Simulation {
     circles: stations.map(station => Circle(station.design, station.collectors.size)),
     taken_at: List.filled(stations.size, List<Tick>()),
     network: Network(setup.faults, random.stream(setup.seed, 0)),
+    schedule: Schedule(setup.site.incidents),
     seats: setup.site.seats(),
     carried: List.filled(stations.size, 0),
     values: random.stream(setup.seed, 1),
@@ -74,6 +78,7 @@ pub fn Simulation.step(edit self) {
   @events.clear()
   if @now == @setup.ticks { @end_faults() }
   if @now < @setup.ticks {
+    @schedule.advance_to(@now)
     for meter in 0..@circles.size { @crash_or_restart(:meter(meter)) }
     for collector in 0..@setup.site.collectors { @crash_or_restart(:collector(collector)) }
   }
@@ -92,26 +97,45 @@ pub fn Simulation.step(edit self) {
 fn Simulation.end_faults(edit self) {
   @events.push(:faults_ended)
   @network.mend()
-  for node in @restarts.keys() { @restart(node) }
+  for node in @down.keys() { @restart(node) }
   for edit circle in @circles { circle.stop_meter() }
 }
 
-fn Simulation.is_up(self, node: Node) -> Bool { not @restarts.has(node) }
+fn Simulation.is_up(self, node: Node) -> Bool { not @down.has(node) }
 
 fn Simulation.crash_or_restart(edit self, node: Node) {
-  if @restarts.get(node) is some(restart) {
-    if restart == @now { @restart(node) }
-  } else if @luck.chance(@setup.crash / 100.0) {
-    @events.push(:crashed(node))
-    @crashes += 1
-    @restarts[node] = @now + 1 + @luck.below(@setup.downtime)
-    if node is :collector(collector) { @wipe_memory(collector) }
+  // Luck is tried even in an outage, so that a seed has the same random crashes with or without it.
+  is_unlucky = @try_luck(node)
+  if is_unlucky or @schedule.holds_down(node) {
+    if @is_up(node) { @crash(node) }
+  } else if not @is_up(node) {
+    @restart(node)
   }
+}
+
+// Returns whether a random crash holds the node down on this tick.
+fn Simulation.try_luck(edit self, node: Node) -> Bool {
+  if @recoveries.get(node) is some(recovery) {
+    if recovery > @now { return true }
+    _ = @recoveries.swap_remove(node)
+    return false
+  }
+
+  if not @luck.chance(@setup.crash / 100.0) { return false }
+  @recoveries[node] = @now + 1 + @luck.below(@setup.downtime)
+  true
+}
+
+fn Simulation.crash(edit self, node: Node) {
+  @events.push(:crashed(node))
+  @crashes += 1
+  @down.add(node)
+  if node is :collector(collector) { @wipe_memory(collector) }
 }
 
 fn Simulation.restart(edit self, node: Node) {
   @events.push(:restarted(node))
-  _ = @restarts.swap_remove(node)
+  _ = @down.swap_remove(node)
 }
 
 fn Simulation.wipe_memory(edit self, collector: Size) {

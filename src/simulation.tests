@@ -3,7 +3,7 @@ import ./circle { Verdict }
 import ./collector { Collector, Memory }
 import ./counter { Counter }
 import ./meter { Design }
-import ./site { Station }
+import ./site { Incident, Station, Target }
 
 const usual = Design { counter: Counter { size: 4 }, capacity: 3, interval: 4 }
 
@@ -285,7 +285,7 @@ test "a node neither hears nor speaks between its crash and its restart" (seed: 
     }
 
     // The events alone are enough to tell who's down.
-    expect down == Set.of(simulation.restarts.keys())
+    expect down == simulation.down
   }
 }
 
@@ -321,4 +321,76 @@ test "the rules hold and all is settled in any weather" (
     downtime: 15,
     seed,
   })
+}
+
+// Any site with three meters and three collectors, where incidents often overlap, touch, begin on
+// the first tick or outlast the run.
+type Third = Int where 0 <= it <= 2
+type Start = Int where 0 <= it <= 11
+
+data Build { first: Third, others: (Third, Third), wrap: Few, capacity: Few, interval: Few }
+data Pick { is_meter: Bool, index: Third }
+data Outage { node: Pick, start: Start, length: Few }
+data Plan { builds: [Build; 3], outages: List<Outage> }
+
+fn Pick.node(self) -> Node {
+  if @is_meter { :meter(@index) } else { :collector(@index) }
+}
+
+fn Build.station(self) -> Station {
+  Station {
+    design: Design { counter: Counter { size: @wrap }, capacity: @capacity, interval: @interval },
+    collectors: Set.of([Size(@first), Size(@others.0), Size(@others.1)]).keys(),
+  }
+}
+
+fn incident(target: Target, start: Start, length: Few) -> Incident {
+  Incident { target, from: 5 * start, to: 5 * (start + length) }
+}
+
+fn Plan.setup(self, is_stormy: Bool, seed: u64) -> Setup {
+  incidents = @outages.map(it => incident(:node(it.node.node()), it.start, it.length))
+  site = Site { stations: @builds.map(build => build.station()), collectors: 3, incidents }
+  setup = Setup { ..calm, site, ticks: 50, downtime: 8, seed }
+  if is_stormy { Setup { ..setup, faults: storm, crash: 5.0 } } else { setup }
+}
+
+fn Setup.plans(self, target: Target, now: Int) -> Bool {
+  now < @ticks and @site.incidents.any(it => it.target == target and it.from <= now < it.to)
+}
+
+test "the rules hold and all is settled on any site" (plan: Plan, is_stormy: Bool, seed: u64) {
+  _ = audited(plan.setup(is_stormy, seed))
+}
+
+test "a node is down in its outages and its random crashes, and at no other time" (
+  plan: Plan,
+  is_stormy: Bool,
+  seed: u64,
+) {
+  setup = plan.setup(is_stormy, seed)
+  var simulation = Simulation(setup), down = Set<Node>(), crashes = 0
+  var unplanned = Simulation(Setup { ..setup, site: Site { ..setup.site, incidents: [] } })
+  for now in 0..setup.ticks + 5 {
+    simulation.step()
+    unplanned.step()
+    for node in [0, 1, 2].flat_map(index => [Node.meter(index), Node.collector(index)]) {
+      is_down = setup.plans(:node(node), now) or not unplanned.is_up(node)
+      expect simulation.is_up(node) != is_down
+      expect simulation.events.count(event => event == :crashed(node))
+        == if is_down and not down.has(node) { 1 } else { 0 }
+      expect simulation.events.has(:restarted(node)) == (down.has(node) and not is_down)
+      if is_down and not down.has(node) { crashes += 1 }
+      if is_down { down.add(node) } else { _ = down.swap_remove(node) }
+    }
+
+    for meter, circle in simulation.circles {
+      if down.has(:meter(meter)) { expect not simulation.taken_at[meter].has(now) }
+      for seat, collector in setup.site.stations[meter].collectors {
+        if down.has(:collector(collector)) { expect circle.collectors[seat].memory == Memory {} }
+      }
+    }
+  }
+
+  expect simulation.crashes == crashes
 }

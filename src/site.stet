@@ -1,6 +1,6 @@
-// Which meters and collectors there are, and who hears whom.
+// Which meters and collectors there are, who hears whom, and what is planned to go wrong.
 import ./circle { Packet }
-import ./messages { Seat }
+import ./messages { Seat, Tick }
 import ./meter { Count, Design }
 
 // Meters and collectors are each numbered from 0.
@@ -9,10 +9,16 @@ pub type Node = meter(Size) | collector(Size)
 // One meter: how it's built, and the collectors that hear it, by seat.
 pub data Station { design: Design, collectors: List<Size> }
 
+pub type Target = node(Node)
+
+// The target is out of action from the tick `from` until just before `to`.
+pub data Incident { target: Target, from: Tick, to: Tick }
+
 pub data Site {
   stations: List<Station>,         // By meter.
   collectors: Size,                // How many there are, including those that hear no meter.
   names: Map<Node, Text> = Map(),  // A ring has none, and its nodes go by their numbers.
+  incidents: List<Incident> = [],  // In any order.
 }
 
 // The collectors stand in a ring, and each meter is heard by a run that starts one further along.

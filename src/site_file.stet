@@ -1,10 +1,12 @@
 // Reads the file that `--site` names. README.md describes it.
 import ./counter { Counter, CounterSize }
 import ./meter { Count, Design }
-import ./site { Node, Site, Station }
+import ./site { Incident, Node, Site, Station, Target }
 
 const blanks = ascii_set(" \t")
 const name_bytes = ascii_set_where(c => c is 'a'..='z' | 'A'..='Z' | '0'..='9' | '-' | '_')
+
+pub type Ticks = Int where 0 <= it <= 1_000_000_000
 
 pub type Mistake = on_line(number: Size, problem: Text) | no_meter
 
@@ -50,7 +52,9 @@ fn Reader.read_line(edit self, words: [Str]) {
     ["collector", ..] => fail problem("expected collector NAME")
     ["meter", name, _, ..] => @read_meter(name, words[2..])
     ["meter", ..] => fail problem("expected meter NAME COLLECTOR... [SETTING=N]...")
-    [word, ..] => fail problem("expected collector or meter, but found '{word}'")
+    ["down", name, from, to] => @add_incident(:node(@find(name)), from, to)
+    ["down", ..] => fail problem("expected down NODE FROM TO")
+    [word, ..] => fail problem("expected collector, meter or down, but found '{word}'")
   }
 }
 
@@ -86,6 +90,12 @@ fn Reader.read_meter(edit self, name: Str, words: [Str]) {
   @site.stations.push(Station { design, collectors: collectors.keys() })
 }
 
+fn Reader.add_incident(edit self, target: Target, from: Str, to: Str) {
+  incident = Incident { target, from: read_tick("FROM", from), to: read_tick("TO", to) }
+  if incident.from >= incident.to { fail problem("FROM must be less than TO") }
+  @site.incidents.push(incident)
+}
+
 fn read_settings(words: [Str], defaults: Design) -> Design {
   var design = defaults, given = Set<Text>()
   for word in words {
@@ -110,6 +120,10 @@ fn read_count(setting: Str, word: Str) -> Count {
 
 fn read_wrap(word: Str) -> CounterSize {
   CounterSize.of(read_number("wrap", word)) else fail problem("wrap must be 1 to 4294967296")
+}
+
+fn read_tick(what: Str, word: Str) -> Ticks {
+  Ticks.of(read_number(what, word)) else fail problem("{what} must be 0 to 1000000000")
 }
 
 fn read_number(what: Str, word: Str) -> Int {

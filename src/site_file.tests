@@ -43,7 +43,7 @@ fn problem_with(line: Str) -> Text {
 test problem_with {
   "collector east"                          => "accepted"
   "collector North"                         => "accepted"
-  "Collector east"                          => "expected collector or meter, but found 'Collector'"
+  "Collector east"                          => "expected collector, meter or down, but found 'Collector'"
   "collector"                               => "expected collector NAME"
   "collector east west"                     => "expected collector NAME"
   "collector north"                         => "'north' is already declared"
@@ -68,6 +68,15 @@ test problem_with {
   "meter well north interval=1000000001"    => "interval must be 1 to 1000000000"
   "meter well north wrap=0"                 => "wrap must be 1 to 4294967296"
   "meter well north wrap=4294967297"        => "wrap must be 1 to 4294967296"
+  "down pump 0 1000000000"                  => "accepted"
+  "down north 1"                            => "expected down NODE FROM TO"
+  "down north 1 2 3"                        => "expected down NODE FROM TO"
+  "down late 1 2"                           => "'late' isn't declared on an earlier line"
+  "down north 30 30"                        => "FROM must be less than TO"
+  "down north 31 30"                        => "FROM must be less than TO"
+  "down north -1 30"                        => "FROM must be 0 to 1000000000"
+  "down north 1 1000000001"                 => "TO must be 0 to 1000000000"
+  "down north 1 end"                        => "TO must be a whole number in its range, but is 'end'"
 }
 
 test "a site needs a meter" {
