@@ -50,6 +50,7 @@ the square of `--overlap`, and every tick is simulated, so a huge `--round` is s
     meter pump south north buffer=8 interval=2 wrap=16
     meter flat-2b north   # the options' buffer, interval and wrap
     down north 100 400
+    cut pump south 150 200
 
 Spaces or tabs part words, `#` starts a comment, and blank lines are skipped.
 - **`collector NAME`** declares a collector, which may hear no meter. A name is ASCII letters, digits,
@@ -58,6 +59,8 @@ Spaces or tabs part words, `#` starts a comment, and blank lines are skipped.
   Meters are shown in the file's order, and each one's collectors in the order of its line.
 - **`down NODE FROM TO`** holds a meter or collector down from tick FROM until just before TO, as a
   crash does. Outages and random crashes that overlap or touch count as one crash.
+- **`cut A B FROM TO`** drops every packet sent between two collectors, or a meter and a collector
+  that hears it, either way. Those under way still arrive. The trace says `(link is cut)`.
 
 FROM and TO are from 0 to 1000000000, and FROM is less. Incidents can be in any order, and they end
 at `--ticks`. Random faults still happen, unless you pass `--calm`. That makes `--loss`, `--repeat`,

@@ -51,6 +51,12 @@ pub fn Network.carry(edit self, meter: Size, id: PacketId, now: Tick, lap: Int) 
   true
 }
 
+// Counts a packet that was sent over a cut link.
+pub fn Network.count_cut(edit self) {
+  @traffic.sent += 1
+  @traffic.dropped += 1
+}
+
 pub fn Network.take_arrivals(edit self, now: Tick) -> List<Arrival> {
   @arrivals.swap_remove(now) else []
 }

@@ -27,4 +27,8 @@ pub fn Schedule.advance_to(edit self, now: Tick) {
 
 pub fn Schedule.holds_down(self, node: Node) -> Bool { @affects(:node(node)) }
 
+pub fn Schedule.cuts(self, a: Node, b: Node) -> Bool {
+  @affects(:link(a, b)) or @affects(:link(b, a))
+}
+
 fn Schedule.affects(self, target: Target) -> Bool { @ends.get(target) is some(end) and @now < end }

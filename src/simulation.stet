@@ -3,7 +3,7 @@
 // For `ticks` ticks, meters take readings and things go wrong. Then the readings and the faults
 // stop, and the nodes go on talking until every reading is settled.
 import random
-import ./circle { Circle, Packet }
+import ./circle { Circle, Packet, PacketId }
 import ./counter { Position }
 import ./messages { Seat, Tick, Value }
 import ./meter { Count }
@@ -27,6 +27,7 @@ pub type Outcome =
   | arrived
   | expired  // A copy reached its collector too late to be kept. It only shows that there's a gap.
   | dropped
+  | link_cut
   | receiver_down
 
 pub type Event =
@@ -193,10 +194,25 @@ fn Simulation.has_round(self, node: Node) -> Bool {
 fn Simulation.transmit(edit self, meter: Size) {
   lap = @circles[meter].meter.design.lap_ticks()
   for id in @carried[meter]..@circles[meter].sent {
-    if @network.carry(meter, id, @now, lap) { continue }
-    @events.push(:packet(meter, packet: @circles[meter].in_flight[id], outcome: :dropped))
-    @circles[meter].discard(id)
+    if @is_cut(meter, id) {
+      @network.count_cut()
+      @lose(meter, id, :link_cut)
+    } else if not @network.carry(meter, id, @now, lap) {
+      @lose(meter, id, :dropped)
+    }
   }
 
   @carried[meter] = @circles[meter].sent
+}
+
+fn Simulation.is_cut(self, meter: Size, id: PacketId) -> Bool {
+  // Most runs have no incidents, and needn't look the packet up.
+  if @now >= @setup.ticks or @setup.site.incidents.is_empty() { return false }
+  (sender, receiver) = @setup.site.route(meter, @circles[meter].in_flight[id])
+  @schedule.cuts(sender, receiver)
+}
+
+fn Simulation.lose(edit self, meter: Size, id: PacketId, outcome: Outcome) {
+  @events.push(:packet(meter, packet: @circles[meter].in_flight[id], outcome))
+  @circles[meter].discard(id)
 }

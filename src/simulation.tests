@@ -331,7 +331,8 @@ type Start = Int where 0 <= it <= 11
 data Build { first: Third, others: (Third, Third), wrap: Few, capacity: Few, interval: Few }
 data Pick { is_meter: Bool, index: Third }
 data Outage { node: Pick, start: Start, length: Few }
-data Plan { builds: [Build; 3], outages: List<Outage> }
+data Cut { node: Pick, collector: Third, is_reversed: Bool, start: Start, length: Few }
+data Plan { builds: [Build; 3], outages: List<Outage>, cuts: List<Cut> }
 
 fn Pick.node(self) -> Node {
   if @is_meter { :meter(@index) } else { :collector(@index) }
@@ -344,12 +345,18 @@ fn Build.station(self) -> Station {
   }
 }
 
+fn Cut.link(self) -> Target {
+  (a, b) = (@node.node(), Node.collector(@collector))
+  if @is_reversed { :link(b, a) } else { :link(a, b) }
+}
+
 fn incident(target: Target, start: Start, length: Few) -> Incident {
   Incident { target, from: 5 * start, to: 5 * (start + length) }
 }
 
 fn Plan.setup(self, is_stormy: Bool, seed: u64) -> Setup {
   incidents = @outages.map(it => incident(:node(it.node.node()), it.start, it.length))
+    + @cuts.map(cut => incident(cut.link(), cut.start, cut.length))
   site = Site { stations: @builds.map(build => build.station()), collectors: 3, incidents }
   setup = Setup { ..calm, site, ticks: 50, downtime: 8, seed }
   if is_stormy { Setup { ..setup, faults: storm, crash: 5.0 } } else { setup }
@@ -357,6 +364,11 @@ fn Plan.setup(self, is_stormy: Bool, seed: u64) -> Setup {
 
 fn Setup.plans(self, target: Target, now: Int) -> Bool {
   now < @ticks and @site.incidents.any(it => it.target == target and it.from <= now < it.to)
+}
+
+fn Setup.cuts(self, meter: Size, packet: Packet, now: Int) -> Bool {
+  (a, b) = @site.route(meter, packet)
+  @plans(:link(a, b), now) or @plans(:link(b, a), now)
 }
 
 test "the rules hold and all is settled on any site" (plan: Plan, is_stormy: Bool, seed: u64) {
@@ -393,4 +405,33 @@ test "a node is down in its outages and its random crashes, and at no other time
   }
 
   expect simulation.crashes == crashes
+}
+
+test "a packet is cut exactly if its link is cut when it's sent, and then it's gone" (
+  plan: Plan,
+  is_stormy: Bool,
+  seed: u64,
+) {
+  setup = plan.setup(is_stormy, seed)
+  var simulation = Simulation(setup), dropped = 0
+  for now in 0..setup.ticks + 5 {
+    sent = simulation.circles.map(circle => circle.sent)
+    simulation.step()
+    for event in simulation.events {
+      :packet(meter, packet, outcome) = event else continue
+      if outcome is not (:link_cut | :dropped) { continue }
+      expect setup.cuts(meter, packet, now) == (outcome == :link_cut)
+      dropped += 1
+    }
+
+    // Only a packet that's in flight can ever be delivered.
+    for meter, circle in simulation.circles {
+      for id, packet in circle.in_flight {
+        if id >= sent[meter] { expect not setup.cuts(meter, packet, now) }
+      }
+    }
+  }
+
+  expect simulation.network.traffic.dropped == dropped
+  expect simulation.network.traffic.sent == simulation.circles.sum(circle => circle.sent)
 }

@@ -9,7 +9,8 @@ pub type Node = meter(Size) | collector(Size)
 // One meter: how it's built, and the collectors that hear it, by seat.
 pub data Station { design: Design, collectors: List<Size> }
 
-pub type Target = node(Node)
+// A link's ends can be in either order.
+pub type Target = node(Node) | link(Node, Node)
 
 // The target is out of action from the tick `from` until just before `to`.
 pub data Incident { target: Target, from: Tick, to: Tick }

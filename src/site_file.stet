@@ -26,7 +26,8 @@ fn problem(text: Str) -> Problem { Problem { text } }
 type Reader {
   defaults: Design,
   site: Site = Site { stations: [], collectors: 0 },
-  nodes: Map<Text, Node> = Map(),  // By name.
+  nodes: Map<Text, Node> = Map(),      // By name.
+  hearing: Set<(Size, Size)> = Set(),  // Each meter, with each collector that hears it.
 }
 
 // A meter has the settings in `defaults` that its line doesn't give.
@@ -54,7 +55,9 @@ fn Reader.read_line(edit self, words: [Str]) {
     ["meter", ..] => fail problem("expected meter NAME COLLECTOR... [SETTING=N]...")
     ["down", name, from, to] => @add_incident(:node(@find(name)), from, to)
     ["down", ..] => fail problem("expected down NODE FROM TO")
-    [word, ..] => fail problem("expected collector, meter or down, but found '{word}'")
+    ["cut", a, b, from, to] => @add_incident(@find_link(a, b), from, to)
+    ["cut", ..] => fail problem("expected cut A B FROM TO")
+    [word, ..] => fail problem("expected collector, meter, down or cut, but found '{word}'")
   }
 }
 
@@ -72,6 +75,24 @@ fn Reader.find(self, name: Str) -> Node {
   @nodes.get(name) else fail problem("'{name}' isn't declared on an earlier line")
 }
 
+fn Reader.find_link(self, a: Str, b: Str) -> Target {
+  ends = (@find(a), @find(b))
+  is_link = match ends {
+    (:collector(one), :collector(other)) => one != other
+    (:meter(meter), :collector(collector)) | (:collector(collector), :meter(meter)) =>
+      @hearing.has((meter, collector))
+    (:meter(_), :meter(_)) => false
+  }
+
+  if not is_link {
+    fail problem(
+      "'{a}' and '{b}' aren't two different collectors, or a meter and one that hears it"
+    )
+  }
+
+  :link(ends.0, ends.1)
+}
+
 fn Reader.read_meter(edit self, name: Str, words: [Str]) {
   seats = words.find_where(word => word.has('=')) else words.size
   if seats == 0 {
@@ -86,7 +107,9 @@ fn Reader.read_meter(edit self, name: Str, words: [Str]) {
   }
 
   design = read_settings(words[seats..], @defaults)
-  @declare(name, :meter(@site.stations.size))
+  meter = @site.stations.size
+  @declare(name, :meter(meter))
+  for collector in collectors { @hearing.add((meter, collector)) }
   @site.stations.push(Station { design, collectors: collectors.keys() })
 }
 

@@ -43,7 +43,7 @@ fn problem_with(line: Str) -> Text {
 test problem_with {
   "collector east"                          => "accepted"
   "collector North"                         => "accepted"
-  "Collector east"                          => "expected collector, meter or down, but found 'Collector'"
+  "Collector east"                          => "expected collector, meter, down or cut, but found 'Collector'"
   "collector"                               => "expected collector NAME"
   "collector east west"                     => "expected collector NAME"
   "collector north"                         => "'north' is already declared"
@@ -77,6 +77,20 @@ test problem_with {
   "down north -1 30"                        => "FROM must be 0 to 1000000000"
   "down north 1 1000000001"                 => "TO must be 0 to 1000000000"
   "down north 1 end"                        => "TO must be a whole number in its range, but is 'end'"
+  "cut pump north 0 1"                      => "accepted"
+  "cut north pump 0 1"                      => "accepted"
+  "cut south north 0 1"                     => "accepted"
+  "cut north 0 1"                           => "expected cut A B FROM TO"
+  "cut north south 0 1 2"                   => "expected cut A B FROM TO"
+  "cut north late 0 1"                      => "'late' isn't declared on an earlier line"
+  "cut north south 1 1"                     => "FROM must be less than TO"
+}
+
+test "only a link that the site has can be cut" {
+  (a, b) = each(("pump", "south"), ("south", "pump"), ("north", "north"), ("pump", "pump"))
+  expect problem_with("cut {a} {b} 0 1")
+    == "'{a}' and '{b}' aren't two different collectors, or a meter and one that hears it"
+  expect parse("collector c\nmeter a c\nmeter b c\ncut a b 0 1", usual) fails :on_line(4, _)
 }
 
 test "a site needs a meter" {

@@ -37,6 +37,7 @@ table remark(outcome: Outcome) -> Str {
   :arrived       => ""
   :expired       => "  (expired)"
   :dropped       => "  (dropped)"
+  :link_cut      => "  (link is cut)"
   :receiver_down => "  (receiver is down)"
 }
 
