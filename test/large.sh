@@ -37,3 +37,22 @@ grep -Eq '^all .* 0$' report
 "$PROGRAM" --ticks 20000 --csv | awk -F, '$4 == "lost" { print $1, $2 ":" $3 }' | sort > lost
 test -s lost
 cmp declared lost
+
+# A site that spells out a large ring gives the ring's run.
+awk 'BEGIN {
+  for (c = 0; c < 300; c++) print "collector c" c
+  for (m = 0; m < 3000; m++) print "meter m" m, "c" m % 300, "c" (m + 1) % 300
+}' > site
+"$PROGRAM" --meters 3000 --collectors 300 --ticks 200 --csv > ring
+"$PROGRAM" --site site --ticks 200 --csv | cmp - ring
+
+# Thousands of incidents, in no order of time.
+awk 'BEGIN {
+  for (i = 0; i < 15000; i++) {
+    m = i % 3000; from = i * 37 % 199
+    print "down", (i % 50 ? "m" m : "c" i / 50), from, from + 1 + i % 23
+    print "cut", (i % 9 ? "m" m : "c" (m + 1) % 300), "c" m % 300, 199 - from, 230 - from
+  }
+}' >> site
+check --site site --ticks 200
+grep -Eq '^all .* 0$' report
