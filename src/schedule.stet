@@ -31,4 +31,6 @@ pub fn Schedule.cuts(self, a: Node, b: Node) -> Bool {
   @affects(:link(a, b)) or @affects(:link(b, a))
 }
 
-fn Schedule.affects(self, target: Target) -> Bool { @ends.get(target) is some(end) and @now < end }
+fn Schedule.affects(self, target: Target) -> Bool {
+  not @ends.is_empty() and @ends.get(target) is some(end) and @now < end
+}

@@ -47,9 +47,9 @@ pub type Simulation {
   pub readonly now: Tick = 0,
   pub readonly crashes: Size = 0,
   pub readonly events: List<Event> = [],  // What happened in the last step.
-  down: Set<Node> = Set(),
+  // The nodes that are down, and when each one's random crash ends, or -1 if it has had none.
+  down: Map<Node, Int> = Map(),
   schedule: Schedule,
-  recoveries: Map<Node, Tick> = Map(),  // When each random crash lets its node go.
   seats: Map<Size, List<(Size, Seat)>>,  // By collector, so that a crash needs no search.
   carried: List<Size>,  // How many of each circle's packets have been given to the network.
   values: random.Rng,
@@ -105,32 +105,25 @@ fn Simulation.end_faults(edit self) {
 fn Simulation.is_up(self, node: Node) -> Bool { not @down.has(node) }
 
 fn Simulation.crash_or_restart(edit self, node: Node) {
+  held = @down.get(node)
+  var recovery = held else -1
+
   // Luck is tried even in an outage, so that a seed has the same random crashes with or without it.
-  is_unlucky = @try_luck(node)
-  if is_unlucky or @schedule.holds_down(node) {
-    if @is_up(node) { @crash(node) }
-  } else if not @is_up(node) {
+  if recovery < @now and @luck.chance(@setup.crash / 100.0) {
+    recovery = @now + 1 + @luck.below(@setup.downtime)
+  }
+
+  if recovery > @now or @schedule.holds_down(node) {
+    if held is none { @crash(node) }
+    if held != recovery { @down[node] = recovery }
+  } else if held is not none {
     @restart(node)
   }
-}
-
-// Returns whether a random crash holds the node down on this tick.
-fn Simulation.try_luck(edit self, node: Node) -> Bool {
-  if @recoveries.get(node) is some(recovery) {
-    if recovery > @now { return true }
-    _ = @recoveries.swap_remove(node)
-    return false
-  }
-
-  if not @luck.chance(@setup.crash / 100.0) { return false }
-  @recoveries[node] = @now + 1 + @luck.below(@setup.downtime)
-  true
 }
 
 fn Simulation.crash(edit self, node: Node) {
   @events.push(:crashed(node))
   @crashes += 1
-  @down.add(node)
   if node is :collector(collector) { @wipe_memory(collector) }
 }
 

@@ -285,7 +285,7 @@ test "a node neither hears nor speaks between its crash and its restart" (seed: 
     }
 
     // The events alone are enough to tell who's down.
-    expect down == simulation.down
+    expect down == Set.of(simulation.down.keys())
   }
 }
 
