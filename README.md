@@ -40,7 +40,8 @@ In a trace, `a..b` stops just before `b`, and `(expired)` marks a copy that came
 
 A run is held in memory: a million readings from three meters take about 3 seconds and 100 MB, and
 from 10,000 meters about 40 seconds and 330 MB. Each meter needs about 2 KB besides. Time grows with
-the square of `--overlap`, and every tick is simulated, so a huge `--round` is slow to settle.
+the square of `--overlap`, and every tick is simulated, so a huge `--round` is slow to settle. A site
+costs about what a ring of its size does, even with 3,000 meters and 30,000 incidents.
 
 ## Your own site
 `--site FILE` replaces the ring, so it can't be used with `--meters`, `--collectors` or `--overlap`.
@@ -80,10 +81,12 @@ first such line.
   nothing below that from the meter. A reading is declared lost once it's a gap below the floor of
   every collector that hears the meter. While one of those is down, the reading stays pending.
 - **Late copies.** A copy expires at the earliest tick at which the buffer could push its reading
-  out, so one that's still on its way can't bring a lost reading back. See NOTES.md.
+  out, so one that's still on its way can't bring a lost reading back. That needs the clocks to agree,
+  and refuses some copies that did arrive: about a fifth of the losses with the default options.
 
 ## What's proved, and what's only tested
-The proofs are about one meter, the collectors that hear it and their packets, at any sizes. They
+Most proofs are about one meter, the collectors that hear it and their packets, at any sizes and
+settings, so they hold on any site. An outage is a crash to them, and a cut is dropped packets. They
 assume one clock, disks that are never damaged, and packets that are never altered. They also assume
 that a crash comes between a node's steps, never partway through one, and that a meter's crash wipes
 nothing. They cover calls that return: arithmetic and indexes that the compiler can't show to be
@@ -118,11 +121,21 @@ at once, and no older one arrives.
 - If the meter is stopped, everything settles. Each reading that was in the buffer or with a
   collector is delivered, the rest are lost, and every collector has the same verdict.
 
+**A site's incidents take effect,** on each tick before `--ticks`, in whatever order they're listed
+and however they overlap (src/schedule.stet and src/simulation.stet).
+- A node is marked as down on every tick of its outages.
+- A packet that's sent over a cut link, either way, is out of flight by the end of that tick. Only a
+  packet in flight can be delivered, which is checked at each delivery.
+
 **These are only tested.**
+- Reading a site file and refusing its mistakes, and that a spelled-out ring gives the ring's run.
+- That a node that's marked as down does nothing, that it's back as soon as nothing holds it down,
+  that overlapping outages count once, and that a cut drops no other packets.
 - That the simulation's own order of events settles too, with old packets still arriving. An
-  independent audit checks that on random runs, along with each acknowledgment and verdict.
+  independent audit checks that on random runs and sites, along with each acknowledgment and verdict.
 - The simulation: the network's faults, when nodes crash and for how long, that a crash in a run
   wipes that collector's memory, and that a seed repeats its run.
 - That each option reaches the run, and that stragglers last long enough to meet their number's gap a
   lap later.
-- The chart, the totals and the CSV, which are compared with the collectors' disks, and the trace.
+- The chart, the totals and the CSV, which are compared with the collectors' disks, and `taken_at`
+  and the trace.

@@ -2,27 +2,48 @@
 import ./messages { Tick }
 import ./site { Incident, Node, Target }
 
-pub type Schedule {
-  incidents: List<Incident>,  // In the order that they begin.
-  begun: Size = 0,
-  ends: Map<Target, Tick> = Map(),  // The latest end of each target's incidents that have begun.
-  now: Tick = 0,
+pub spec fn is_planned(incidents: [Incident], target: Target, tick: Int) -> Bool {
+  any incident in incidents {
+    incident.target == target and incident.from <= tick < incident.to
+  }
 }
 
+pub type Schedule {
+  pub readonly incidents: List<Incident>,  // In the order that they begin.
+  begun: Size = 0,
+  ends: Map<Target, Tick> = Map(),  // The latest end of each target's incidents that have begun.
+  pub readonly now: Int = -1,       // It starts just before the first tick.
+}
+  claim every i in 0..@incidents.size {
+    every j in i..@incidents.size { @incidents[i].from <= @incidents[j].from }
+  }
+
+  claim @begun <= @incidents.size
+  claim every at, incident in @incidents { (at < @begun) == (incident.from <= @now) }
+  claim every incident in @incidents[..@begun] {
+    @ends.get(incident.target) is some(end) and incident.to <= end
+  }
+
+  claim every target, end in @ends {
+    any incident in @incidents[..@begun] { incident.target == target and incident.to == end }
+  }
+
 pub fn Schedule.new(incidents: [Incident]) -> Schedule {
-  var schedule = Schedule { incidents: incidents.sorted_by(incident => incident.from) }
-  schedule.advance_to(0)
-  schedule
+  claim is_permutation(result.incidents, incidents)
+
+  Schedule { incidents: incidents.sorted_by(incident => incident.from) }
 }
 
 pub fn Schedule.advance_to(edit self, now: Tick) {
   require now >= @now
+  claim @now == now and @incidents == old @incidents
 
-  @now = now
   while @incidents.get(@begun) is some(incident) and incident.from <= now {
     @ends[incident.target] = max(incident.to, @ends.get(incident.target) else 0)
     @begun += 1
   }
+
+  @now = now
 }
 
 pub fn Schedule.holds_down(self, node: Node) -> Bool { @affects(:node(node)) }
@@ -32,5 +53,7 @@ pub fn Schedule.cuts(self, a: Node, b: Node) -> Bool {
 }
 
 fn Schedule.affects(self, target: Target) -> Bool {
+  claim result == is_planned(@incidents, target, @now)
+
   not @ends.is_empty() and @ends.get(target) is some(end) and @now < end
 }

@@ -8,7 +8,7 @@ import ./counter { Position }
 import ./messages { Seat, Tick, Value }
 import ./meter { Count }
 import ./network { Arrival, Faults, Network, Percent }
-import ./schedule { Schedule }
+import ./schedule { Schedule, is_planned }
 import ./site { Node, Site }
 
 const max_watt_hours = 9999
@@ -55,6 +55,8 @@ pub type Simulation {
   values: random.Rng,
   luck: random.Rng,
 }
+  claim is_permutation(@schedule.incidents, @setup.site.incidents)
+  claim @circles.size == @setup.site.stations.size and @carried.size == @circles.size
 
 pub fn Simulation.new(setup: Setup) -> Simulation {
   stations = setup.site.stations
@@ -75,18 +77,88 @@ pub fn Simulation.is_over(self) -> Bool {
   @now >= @setup.ticks and @circles.all(circle => circle.is_settled())
 }
 
+spec fn Setup.has_outage(self, node: Node, tick: Int) -> Bool {
+  tick < @ticks and is_planned(@site.incidents, :node(node), tick)
+}
+
+spec fn Setup.has_cut(self, a: Node, b: Node, tick: Int) -> Bool {
+  tick < @ticks
+    and (is_planned(@site.incidents, :link(a, b), tick)
+      or is_planned(@site.incidents, :link(b, a), tick))
+}
+
+// Whether this packet of that meter's would go over a cut link, if it were sent on that tick.
+spec fn Setup.is_on_cut_link(self, meter: Size, packet: Packet?, tick: Int) -> Bool {
+  station = @site.stations.get(meter) else return false
+  match packet {
+    some(:report(seat, _)) | some(:request(seat, _)) => station.collectors.get(seat)
+        is some(collector)
+      and @has_cut(:meter(meter), :collector(collector), tick)
+    some(:gossip(sender, to, _)) => station.collectors.get(sender) is some(a)
+      and station.collectors.get(to) is some(b)
+      and @has_cut(:collector(a), :collector(b), tick)
+    none => false
+  }
+}
+
+// Whether none of a circle's packets, from the id `first` on, is in flight over a cut link.
+spec fn Setup.respects_cuts(self, meter: Size, circle: Circle, first: Int, tick: Int) -> Bool {
+  every id in first..circle.sent {
+    id < 0 or not @is_on_cut_link(meter, circle.in_flight.get(id), tick)
+  }
+}
+
 pub fn Simulation.step(edit self) {
+  // A node is never up during one of its outages.
+  claim every meter in 0..@setup.site.stations.size {
+    if @setup.has_outage(:meter(meter), old @now) { @down.has(:meter(meter)) }
+  }
+
+  claim every collector in 0..@setup.site.collectors {
+    if @setup.has_outage(:collector(collector), old @now) { @down.has(:collector(collector)) }
+  }
+
+  // Nothing that this tick sent over a cut link is left in flight, and so it can't be delivered.
+  claim every meter, circle in @circles {
+    @setup.respects_cuts(meter, circle, old @carried[meter], old @now)
+      and @carried[meter] == circle.sent
+  }
+
   @events.clear()
   if @now == @setup.ticks { @end_faults() }
   if @now < @setup.ticks {
     @schedule.advance_to(@now)
-    for meter in 0..@circles.size { @crash_or_restart(:meter(meter)) }
-    for collector in 0..@setup.site.collectors { @crash_or_restart(:collector(collector)) }
+    for meter in 0..@circles.size {
+      invariant every done in 0..meter {
+        if @setup.has_outage(:meter(done), @now) { @down.has(:meter(done)) }
+      }
+
+      @crash_or_restart(:meter(meter))
+    }
+
+    for collector in 0..@setup.site.collectors {
+      invariant every meter in 0..@circles.size {
+        if @setup.has_outage(:meter(meter), @now) { @down.has(:meter(meter)) }
+      }
+
+      invariant every done in 0..collector {
+        if @setup.has_outage(:collector(done), @now) { @down.has(:collector(done)) }
+      }
+
+      @crash_or_restart(:collector(collector))
+    }
   }
 
   for meter in 0..@circles.size { @take_reading(meter) }
   for arrival in @network.take_arrivals(@now) { @deliver(arrival) }
   for meter in 0..@circles.size {
+    invariant every done in 0..meter {
+      @setup.respects_cuts(done, @circles[done], old @carried[done], @now)
+        and @carried[done] == @circles[done].sent
+    }
+
+    invariant every left in meter..@circles.size { @carried[left] == old @carried[left] }
+
     @run_rounds(meter)
     @transmit(meter)
     @circles[meter].tick()
@@ -105,6 +177,10 @@ fn Simulation.end_faults(edit self) {
 fn Simulation.is_up(self, node: Node) -> Bool { not @down.has(node) }
 
 fn Simulation.crash_or_restart(edit self, node: Node) {
+  proved require @schedule.now == @now
+  claim if @setup.has_outage(node, @now) { @down.has(node) }
+  claim every other: Node { other == node or @down.has(other) == (old @down).has(other) }
+
   held = @down.get(node)
   var recovery = held else -1
 
@@ -165,6 +241,8 @@ fn Simulation.outcome_on_arrival(self, meter: Size, packet: Packet) -> Outcome {
 }
 
 fn Simulation.run_rounds(edit self, meter: Size) {
+  claim every other, circle in @circles { other == meter or identical(circle, old @circles[other]) }
+
   if @has_round(:meter(meter)) { @circles[meter].announce() }
   for seat in 0..@circles[meter].collectors.size {
     collector = @setup.site.collector_at(meter, seat)
@@ -185,8 +263,20 @@ fn Simulation.has_round(self, node: Node) -> Bool {
 }
 
 fn Simulation.transmit(edit self, meter: Size) {
+  proved require meter < @circles.size and (@now >= @setup.ticks or @schedule.now == @now)
+  claim @setup.respects_cuts(meter, @circles[meter], old @carried[meter], @now)
+  claim @carried[meter] == @circles[meter].sent and @circles[meter].sent == old @circles[meter].sent
+  claim every other in 0..@circles.size {
+    other == meter
+      or identical(@circles[other], old @circles[other]) and @carried[other] == old @carried[other]
+  }
+
   lap = @circles[meter].meter.design.lap_ticks()
   for id in @carried[meter]..@circles[meter].sent {
+    invariant every done in old @carried[meter]..id {
+      not @setup.is_on_cut_link(meter, @circles[meter].in_flight.get(done), @now)
+    }
+
     if @is_cut(meter, id) {
       @network.count_cut()
       @lose(meter, id, :link_cut)
@@ -199,6 +289,9 @@ fn Simulation.transmit(edit self, meter: Size) {
 }
 
 fn Simulation.is_cut(self, meter: Size, id: PacketId) -> Bool {
+  proved require meter < @circles.size and (@now >= @setup.ticks or @schedule.now == @now)
+  claim result == @setup.is_on_cut_link(meter, @circles[meter].in_flight.get(id), @now)
+
   // Most runs have no incidents, and needn't look the packet up.
   if @now >= @setup.ticks or @setup.site.incidents.is_empty() { return false }
   (sender, receiver) = @setup.site.route(meter, @circles[meter].in_flight[id])
