@@ -91,9 +91,10 @@ spec fn Setup.has_cut(self, a: Node, b: Node, tick: Int) -> Bool {
 spec fn Setup.is_on_cut_link(self, meter: Size, packet: Packet?, tick: Int) -> Bool {
   station = @site.stations.get(meter) else return false
   match packet {
-    some(:report(seat, _)) | some(:request(seat, _)) => station.collectors.get(seat)
-        is some(collector)
-      and @has_cut(:meter(meter), :collector(collector), tick)
+    some(:report(seat, _)) | some(:request(seat, _)) => {
+      station.collectors.get(seat) is some(collector)
+        and @has_cut(:meter(meter), :collector(collector), tick)
+    }
     some(:gossip(sender, to, _)) => station.collectors.get(sender) is some(a)
       and station.collectors.get(to) is some(b)
       and @has_cut(:collector(a), :collector(b), tick)
@@ -128,25 +129,8 @@ pub fn Simulation.step(edit self) {
   if @now == @setup.ticks { @end_faults() }
   if @now < @setup.ticks {
     @schedule.advance_to(@now)
-    for meter in 0..@circles.size {
-      invariant every done in 0..meter {
-        if @setup.has_outage(:meter(done), @now) { @down.has(:meter(done)) }
-      }
-
-      @crash_or_restart(:meter(meter))
-    }
-
-    for collector in 0..@setup.site.collectors {
-      invariant every meter in 0..@circles.size {
-        if @setup.has_outage(:meter(meter), @now) { @down.has(:meter(meter)) }
-      }
-
-      invariant every done in 0..collector {
-        if @setup.has_outage(:collector(done), @now) { @down.has(:collector(done)) }
-      }
-
-      @crash_or_restart(:collector(collector))
-    }
+    for meter in 0..@circles.size { @crash_or_restart(:meter(meter)) }
+    for collector in 0..@setup.site.collectors { @crash_or_restart(:collector(collector)) }
   }
 
   for meter in 0..@circles.size { @take_reading(meter) }
