@@ -4,7 +4,7 @@
 None.
 
 ## Rules that always hold
-They hold on the ring and on any site, through any incidents.
+They hold on the ring and on any site, through any incidents and with any bookings.
 1. A meter is never told to forget a reading that is neither on a collector's disk nor declared lost.
 2. A reading that a full buffer pushes out while no collector has it is never counted as delivered,
    and is reported as lost once the collectors can talk. No reading is lost unless a full buffer
@@ -19,16 +19,22 @@ They hold on the ring and on any site, through any incidents.
    every fault, outages and cuts end at `--ticks`.
 8. A file that only spells out a ring, with its names and order, gives exactly the run that the
    options give, for any seed.
+9. A meter that's up on a booked tick before `--ticks` takes exactly one reading on that tick. No
+   meter ever takes two on one tick.
+10. Only a `read` line before `--ticks` changes when a meter reads or when its copies expire.
 
 ## Other rules that a user would notice
 - A copy expires at the earliest tick at which the buffer could push its reading out, and a collector
   refuses it from then on, even if its meter is down and still holds the reading.
+- A meter knows its bookings ahead of time, and not its outages. So a copy's expiry counts every
+  booked reading to come, even those that an outage then merges into one.
 - A reading on one collector's disk is safely stored.
 - Sizes have no limit beyond each option's range, and a site file has none on its size. A run that's
   too large runs out of memory or goes on for a long time.
 - Without a site, meter m is heard by collectors m, m + 1 and so on, around the ring of collectors.
 - The nth meter or collector that a site declares has its rounds when the ring's nth does.
-- A meter's stragglers, including what its collectors say about it, go by that meter's own laps.
+- A meter's stragglers, including what its collectors say about it, go by that meter's own laps. For
+  them a lap lasts its wrap times its interval, whatever is booked.
 - A node is down while an outage or a random crash holds it down. It crashes, and is counted, only on
   going from up to down, so any that overlap or touch are one.
 - Outages don't move a seed's random crashes. One that falls in an outage can outlast it.
@@ -39,6 +45,8 @@ They hold on the ring and on any site, through any incidents.
 - `taken_at` is the tick at which the reading was taken, whatever its verdict.
 - `--calm` only changes defaults, so an option that's given wins, wherever it stands.
 - A meter that's down takes no readings and uses no numbers, so its downtime leaves no gap.
+- All the readings that fall due while a meter is down, booked or not, give one on the tick when it
+  restarts, and its interval counts from there. They give none if it's down until `--ticks`.
 - A packet that reaches a node that's down is gone.
 - The two copies of a repeated packet are delayed separately, and "held back" counts each.
 - On any one tick, meters take their readings before packets arrive. So a copy that arrives on the
