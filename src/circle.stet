@@ -59,9 +59,9 @@ pub type Circle {
   claim every _, packet in @in_flight { is_true(@meter, @collectors, @now, packet) }
   claim any collector in @collectors { @meter.acknowledged <= collector.disk.settled }
 
-pub fn Circle.new(design: Design, seats: Count) -> Circle {
+pub fn Circle.new(design: Design, seats: Count, bookings: [Tick] = []) -> Circle {
   Circle {
-    meter: Meter(design),
+    meter: Meter(design, bookings),
     collectors: List.filled_by(seats, seat => Collector(design.counter, seat, seats)),
   }
 }
@@ -106,7 +106,7 @@ pub fn Circle.take_reading(edit self, value: Value) {
       and to == seat
       and @meter.design.counter.position_of(reading.stamp) == old @meter.next
       and reading.expires is some(tick)
-      and tick == @now + @meter.design.capacity * @meter.design.interval
+      and tick == @meter.timetable.ahead(@now, @meter.design.capacity)
   }
 
   report = @meter.take_reading(value, @now)

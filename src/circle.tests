@@ -73,6 +73,16 @@ test "a copy that arrives after its reading was pushed out doesn't count" {
   expect circle.verdicts() == [:lost, :delivered(101)]
 }
 
+test "a copy doesn't count if a booked reading pushed its own out while it was on its way" {
+  design = Design { counter: Counter { size: 3 }, capacity: 1, interval: 10 }
+  var circle = Circle(design, seats: 1, bookings: [1])
+  circle.take_reading(100)
+  circle.measure()
+  circle.deliver(0)
+  circle.talk()
+  expect circle.verdicts() == [:lost, :delivered(101)]
+}
+
 test "a copy expires on time even if the meter is down, and still holds its reading" {
   var circle = small_circle(wrap: 3, capacity: 1, seats: 1)
   circle.measure()

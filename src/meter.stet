@@ -5,20 +5,22 @@
 // while.
 import ./counter { Counter, Position }
 import ./messages { Reading, Report, Request, Tick, Value }
+import ./timetable { Timetable }
 
 pub type Count = Int where 1 <= it <= 1_000_000_000
 
 pub data Design {
   counter: Counter,
   capacity: Count,  // How many readings the buffer holds.
-  interval: Count,  // The fewest ticks from one reading to the next.
+  interval: Count,  // The ticks from one reading to the next, unless a booking comes sooner.
 }
 
-// The fewest ticks that a trip around the counter takes.
+// How long a trip around the counter takes, with no bookings or downtime.
 pub fn Design.lap_ticks(self) -> Int { @counter.size * @interval }
 
 pub type Meter {
   pub readonly design: Design,
+  pub readonly timetable: Timetable,
   pub readonly buffer: Deque<Value> = Deque(),
   pub readonly oldest: Position = 0,  // The position of the buffer's first reading.
   pub readonly next: Position = 0,  // The position that the next reading will have.
@@ -26,6 +28,7 @@ pub type Meter {
   pub readonly due: Tick? = 0,  // When it may take a reading, or none once it's stopped.
   pub readonly taken: ProofOnly<List<Value>> = proof_only([]),  // Every reading, by position.
 }
+  claim @timetable.interval == @design.interval
   claim @taken.size == @next
   claim @buffer.size == @next - @oldest and @buffer.size <= @design.capacity
   claim every position in @oldest..@next { @buffer[position - @oldest] == @taken[position] }
@@ -55,7 +58,7 @@ pub spec fn Meter.expires_in_time(self, position: Int, expires: Tick?, now: Int)
   room = position + @design.capacity - @next
   if room < 0 { return expires is some(tick) and tick <= now }
   due = @due else return true
-  expires is some(tick) and tick <= due + room * @design.interval
+  expires is some(tick) and tick <= @timetable.ahead(due, room)
 }
 
 // Whether this is a copy of that reading, which stays good until the buffer could push it out.
@@ -63,7 +66,7 @@ pub spec fn Meter.is_fresh_copy(self, report: Report, position: Int) -> Bool {
   :reading(reading) = report else return false
   @design.counter.position_of(reading.stamp) == position and match @due {
     some(due) => reading.expires is some(tick)
-      and tick == due + (position + @design.capacity - @next) * @design.interval
+      and tick == @timetable.ahead(due, position + @design.capacity - @next)
     none => reading.expires is none
   }
 }
@@ -71,6 +74,7 @@ pub spec fn Meter.is_fresh_copy(self, report: Report, position: Int) -> Bool {
 // Whether the meter could get from `earlier` to here without going back on anything that it said.
 pub spec fn Meter.follows(self, earlier: Meter, now: Int) -> Bool {
   @design == earlier.design
+    and @timetable == earlier.timetable
     and @oldest >= earlier.oldest
     and earlier.taken.is_prefix_of(@taken)
     and every report: Report {
@@ -78,7 +82,9 @@ pub spec fn Meter.follows(self, earlier: Meter, now: Int) -> Bool {
     }
 }
 
-pub fn Meter.new(design: Design) -> Meter { Meter { design } }
+pub fn Meter.new(design: Design, bookings: [Tick] = []) -> Meter {
+  Meter { design, timetable: Timetable(design.interval, bookings) }
+}
 
 pub fn Meter.is_due(self, now: Tick) -> Bool { @due is some(due) and due <= now }
 
@@ -87,7 +93,7 @@ pub fn Meter.take_reading(edit self, value: Value, now: Tick) -> Report {
   require @is_due(now)
   claim @taken == old @taken + [value] and @acknowledged == old @acknowledged
   claim @follows(old self, now) and @stands_by(result, now)
-  claim @due == now + @design.interval and @is_fresh_copy(result, old @next)
+  claim @due == @timetable.following(now) and @is_fresh_copy(result, old @next)
 
   if @buffer.size == @design.capacity {
     @buffer.pop_front()
@@ -97,7 +103,7 @@ pub fn Meter.take_reading(edit self, value: Value, now: Tick) -> Report {
   @buffer.push_back(value)
   @taken = proof_only(@taken + [value])
   @next += 1
-  @due = now + @design.interval
+  @due = @timetable.look_ahead(now, 1)
   @report(@next - 1)
 }
 
@@ -180,6 +186,6 @@ fn Meter.report(self, position: Position) -> Report {
   :reading(Reading {
     stamp: @design.counter.stamp(position),
     value: @buffer[position - @oldest],
-    expires: if @due is some(due) { due + room * @design.interval } else { none },
+    expires: if @due is some(due) { @timetable.look_ahead(due, room) } else { none },
   })
 }

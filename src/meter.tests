@@ -3,8 +3,8 @@ import ./counter { Stamp }
 fn at(lap: Size, number: Size) -> Stamp { Stamp { lap, number } }
 
 // Its counter wraps at 4 and its buffer holds 3. It takes 100 at tick 0, 101 at tick 10, and so on.
-fn meter_after(readings: Int) -> Meter {
-  var meter = Meter(Design { counter: Counter { size: 4 }, capacity: 3, interval: 10 })
+fn meter_after(readings: Int, bookings: [Tick] = []) -> Meter {
+  var meter = Meter(Design { counter: Counter { size: 4 }, capacity: 3, interval: 10 }, bookings)
   for index in 0..readings { _ = meter.take_reading(u32(100 + index), index * 10) }
   meter
 }
@@ -28,6 +28,25 @@ test "it resends what it still has of a range, and says when each could be pushe
     :reading(Reading { stamp: at(0, 3), value: 103, expires: 60 }),
     :reading(Reading { stamp: at(1, 0), value: 104, expires: 70 }),
   ]
+}
+
+test "a booking makes the next reading due sooner, and the interval counts from there" {
+  var meter = meter_after(3, bookings: [23])
+  expect not meter.is_due(22) and meter.is_due(23)
+  _ = meter.take_reading(103, 23)
+  expect not meter.is_due(32) and meter.is_due(33)
+}
+
+test "a copy expires sooner if bookings will fill the buffer sooner" {
+  // The next readings are at ticks 50, 53 and 54.
+  var meter = meter_after(5, bookings: [54, 53])
+  expect meter.receive(:resend(first: at(0, 0), before: at(2, 0))) == [
+    :reading(Reading { stamp: at(0, 2), value: 102, expires: 50 }),
+    :reading(Reading { stamp: at(0, 3), value: 103, expires: 53 }),
+    :reading(Reading { stamp: at(1, 0), value: 104, expires: 54 }),
+  ]
+  expect meter.take_reading(105, 50)
+    == :reading(Reading { stamp: at(1, 1), value: 105, expires: 64 })
 }
 
 test "a stopped meter's readings never expire" {

@@ -5,6 +5,7 @@ part of circle
 // Whether nothing has been forgotten, dropped or measured since `earlier`.
 pub spec fn Circle.continues(self, earlier: Circle) -> Bool {
   @meter.design == earlier.meter.design
+    and @meter.timetable == earlier.meter.timetable
     and @meter.next == earlier.meter.next
     and @meter.due == earlier.meter.due
     and @meter.acknowledged >= earlier.meter.acknowledged

@@ -14,6 +14,21 @@ pub type Timetable {
   bookings: List<Booking>,  // In order of time. Those on the same tick have the same rank.
 }
 
+pub spec fn Timetable.is_booked(self, tick: Int) -> Bool {
+  any booking in @bookings { booking.tick == tick }
+}
+
+// When the next reading is due, after one at `last`.
+pub spec fn Timetable.following(self, last: Int) -> Int {
+  booking = @bookings.first_where(it => it.tick > last) else return last + @interval
+  min(last + @interval, booking.tick)
+}
+
+// The same, `count` readings on, if each is taken when it's due.
+pub spec fn Timetable.ahead(self, start: Int, count: Int) -> Int {
+  if count <= 0 { start } else { @ahead(@following(start), count - 1) }
+}
+
 // The booked ticks can be in any order, and repeated.
 pub fn Timetable.new(interval: Count, booked: [Tick]) -> Timetable {
   var bookings = List<Booking>()
@@ -27,6 +42,8 @@ pub fn Timetable.new(interval: Count, booked: [Tick]) -> Timetable {
 
 // Returns the tick of the reading that comes `count` after one at `start`, if the meter stays up.
 pub fn Timetable.look_ahead(self, start: Tick, count: Size) -> Tick {
+  claim result == @ahead(start, count)
+
   steady = start + count * @interval
   first = @bookings.get(@bookings.partition_point(it => it.tick <= start)) else return steady
   if steady < first.tick { return steady }
