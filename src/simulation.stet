@@ -9,7 +9,7 @@ import ./messages { Seat, Tick, Value }
 import ./meter { Count }
 import ./network { Arrival, Faults, Network, Percent }
 import ./schedule { Schedule, is_planned }
-import ./site { Node, Site }
+import ./site { Node, Site, Station }
 
 const max_watt_hours = 9999
 
@@ -62,7 +62,7 @@ pub fn Simulation.new(setup: Setup) -> Simulation {
   stations = setup.site.stations
   Simulation {
     setup,
-    circles: stations.map(station => Circle(station.design, station.collectors.size)),
+    circles: stations.map(station => new_circle(station, setup.ticks)),
     taken_at: List.filled(stations.size, List<Tick>()),
     network: Network(setup.faults, random.stream(setup.seed, 0)),
     schedule: Schedule(setup.site.incidents),
@@ -71,6 +71,11 @@ pub fn Simulation.new(setup: Setup) -> Simulation {
     values: random.stream(setup.seed, 1),
     luck: random.stream(setup.seed, 2),
   }
+}
+
+// The meter isn't told of bookings that the run won't reach, or its copies would expire by them.
+fn new_circle(station: Station, ticks: Tick) -> Circle {
+  Circle(station.design, station.collectors.size, station.bookings.filter(tick => tick < ticks))
 }
 
 pub fn Simulation.is_over(self) -> Bool {

@@ -2,8 +2,9 @@ import ./audit { Audit }
 import ./circle { Verdict }
 import ./collector { Collector, Memory }
 import ./counter { Counter }
+import ./messages { Reading }
 import ./meter { Design }
-import ./site { Incident, Station, Target }
+import ./site { Incident, Target }
 
 const usual = Design { counter: Counter { size: 4 }, capacity: 3, interval: 4 }
 
@@ -230,10 +231,12 @@ test "a copy that's said to arrive is kept or already stored, and no other is ke
 }
 
 test "each meter's stragglers are held back for up to its own laps" {
-  // A lap takes 4 ticks for one meter, and 12 for the other.
+  // A lap takes 4 ticks for one meter, and 12 for the other, even if they read on every tick.
+  bookings = List.filled_by(each(0, calm.ticks), tick => Tick(tick))
   stations = [1, 3].map(size => Station {
     design: Design { ..usual, counter: Counter { size } },
     collectors: [0, 1],
+    bookings,
   })
 
   faults = Faults { stragglers: 100.0, straggler_laps: 2 }
@@ -434,4 +437,85 @@ test "a packet is cut exactly if its link is cut when it's sent, and then it's g
 
   expect simulation.network.traffic.dropped == dropped
   expect simulation.network.traffic.sent == simulation.circles.sum(circle => circle.sent)
+}
+
+// Bookings are often side by side, repeated, in an outage or after the run's 50 ticks.
+type Booked = Int where 0 <= it <= 55
+
+fn Setup.with_bookings(self, bookings: [(Third, Booked)]) -> Setup {
+  var setup = self
+  for (meter, tick) in bookings { setup.site.stations[meter].bookings.push(tick) }
+  setup
+}
+
+test "the rules hold and all is settled with any bookings" (
+  plan: Plan,
+  bookings: List<(Third, Booked)>,
+  is_stormy: Bool,
+  seed: u64,
+) {
+  _ = audited(plan.setup(is_stormy, seed).with_bookings(bookings))
+}
+
+test "a meter that's up takes one reading if any has fallen due, and otherwise none" (
+  plan: Plan,
+  bookings: List<(Third, Booked)>,
+  is_stormy: Bool,
+  seed: u64,
+) {
+  setup = plan.setup(is_stormy, seed).with_bookings(bookings)
+  var simulation = Simulation(setup), is_owed = [true; 3], taken = List.filled(3, List<Tick>())
+  for now in 0..setup.ticks + 10 {
+    simulation.step()
+    for meter, station in setup.site.stations {
+      if station.bookings.has(now) or taken[meter].last() == now - station.design.interval {
+        is_owed[meter] = true
+      }
+
+      if is_owed[meter] and now < setup.ticks and simulation.is_up(:meter(meter)) {
+        is_owed[meter] = false
+        taken[meter].push(now)
+      }
+
+      expect simulation.circles[meter].meter.next == taken[meter].size
+    }
+  }
+
+  expect simulation.taken_at == taken
+}
+
+test "a copy expires just as its reading would be pushed out, or sooner if the meter goes down" (
+  plan: Plan,
+  bookings: List<(Third, Booked)>,
+  seed: u64,
+) {
+  setup = Setup { ..plan.setup(is_stormy: false, seed).with_bookings(bookings), faults: storm }
+  var simulation = Simulation(setup), copies = List<(Size, Reading)>()
+  for _ in 0..setup.ticks {
+    simulation.step()
+    for event in simulation.events {
+      if event is :packet(meter, :report(_, :reading(reading)), _) { copies.push((meter, reading)) }
+    }
+  }
+
+  for (meter, reading) in copies {
+    design = setup.site.stations[meter].design
+    position = design.counter.position(reading.stamp)
+    pushed_at = simulation.taken_at[meter].get(position + design.capacity) else continue
+    expect reading.has_expired(pushed_at)
+    if not setup.site.incidents.any(it => it.target == :node(:meter(meter))) {
+      expect not reading.has_expired(pushed_at - 1)
+    }
+  }
+}
+
+test "bookings that add no reading change nothing, not even an expiry" (seed: u64) {
+  setup = Setup { ..calm, ticks: 41, faults: storm, seed }
+  var plain = Simulation(setup)
+  var booked = Simulation(setup.with_bookings([(0, 41), (0, 42), (1, 8), (1, 8), (2, 0), (2, 40)]))
+  while not plain.is_over() {
+    plain.step()
+    booked.step()
+    expect booked.events == plain.events
+  }
 }

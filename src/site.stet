@@ -1,4 +1,4 @@
-// Which meters and collectors there are, who hears whom, and what is planned to go wrong.
+// Which meters and collectors there are, who hears whom, and what is planned to happen.
 import ./circle { Packet }
 import ./messages { Seat, Tick }
 import ./meter { Count, Design }
@@ -6,8 +6,12 @@ import ./meter { Count, Design }
 // Meters and collectors are each numbered from 0.
 pub type Node = meter(Size) | collector(Size)
 
-// One meter: how it's built, and the collectors that hear it, by seat.
-pub data Station { design: Design, collectors: List<Size> }
+// One meter.
+pub data Station {
+  design: Design,
+  collectors: List<Size>,     // Those that hear it, by seat.
+  bookings: List<Tick> = [],  // The ticks on which it has to read, in any order.
+}
 
 // A link's ends can be in either order.
 pub type Target = node(Node) | link(Node, Node)
