@@ -52,6 +52,7 @@ costs about what a ring of its size does, even with 3,000 meters and 30,000 inci
     meter flat-2b north   # the options' buffer, interval and wrap
     down north 100 400
     cut pump south 150 200
+    read flat-2b 23
 
 Spaces or tabs part words, `#` starts a comment, and blank lines are skipped.
 - **`collector NAME`** declares a collector, which may hear no meter. A name is ASCII letters, digits,
@@ -62,10 +63,14 @@ Spaces or tabs part words, `#` starts a comment, and blank lines are skipped.
   crash does. Outages and random crashes that overlap or touch count as one crash.
 - **`cut A B FROM TO`** drops every packet sent between two collectors, or a meter and a collector
   that hears it, either way. Those under way still arrive. The trace says `(link is cut)`.
+- **`read METER TICK`** books a reading, as for a move-out. It brings the meter's next reading forward
+  to TICK, and the interval counts from there. It's an ordinary reading, which you find by `taken_at`.
+  A meter reads at most once on a tick, and one that's down at TICK reads when it restarts.
 
-FROM and TO are from 0 to 1000000000, and FROM is less. Incidents can be in any order, and they end
-at `--ticks`. Random faults still happen, unless you pass `--calm`. That makes `--loss`, `--repeat`,
-`--stragglers` and `--crash` default to 0, and `--delay` to 1.
+FROM, TO and TICK are from 0 to 1000000000, and FROM is less than TO. Incidents and bookings can be in
+any order. Incidents end at `--ticks`, and bookings from then on are ignored. Random faults still
+happen, unless you pass `--calm`. That makes `--loss`, `--repeat`, `--stragglers` and `--crash`
+default to 0, and `--delay` to 1.
 
 A file that can't be read, has no meter or has a wrong line exits with 2, and the message names the
 first such line.
@@ -83,6 +88,7 @@ first such line.
 - **Late copies.** A copy expires at the earliest tick at which the buffer could push its reading
   out, so one that's still on its way can't bring a lost reading back. That needs the clocks to agree,
   and refuses some copies that did arrive: about a fifth of the losses with the default options.
+  Bookings fill the buffer sooner, so the copies before them expire sooner too (src/timetable.stet).
 
 ## What's proved, and what's only tested
 Most proofs are about one meter, the collectors that hear it and their packets, at any sizes and

@@ -57,7 +57,9 @@ fn Reader.read_line(edit self, words: [Str]) {
     ["down", ..] => fail problem("expected down NODE FROM TO")
     ["cut", a, b, from, to] => @add_incident(@find_link(a, b), from, to)
     ["cut", ..] => fail problem("expected cut A B FROM TO")
-    [word, ..] => fail problem("expected collector, meter, down or cut, but found '{word}'")
+    ["read", name, tick] => @add_booking(name, tick)
+    ["read", ..] => fail problem("expected read METER TICK")
+    [word, ..] => fail problem("expected collector, meter, down, cut or read, but found '{word}'")
   }
 }
 
@@ -117,6 +119,11 @@ fn Reader.add_incident(edit self, target: Target, from: Str, to: Str) {
   incident = Incident { target, from: read_tick("FROM", from), to: read_tick("TO", to) }
   if incident.from >= incident.to { fail problem("FROM must be less than TO") }
   @site.incidents.push(incident)
+}
+
+fn Reader.add_booking(edit self, name: Str, tick: Str) {
+  :meter(meter) = @find(name) else fail problem("'{name}' isn't a meter")
+  @site.stations[meter].bookings.push(read_tick("TICK", tick))
 }
 
 fn read_settings(words: [Str], defaults: Design) -> Design {

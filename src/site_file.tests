@@ -43,7 +43,7 @@ fn problem_with(line: Str) -> Text {
 test problem_with {
   "collector east"                          => "accepted"
   "collector North"                         => "accepted"
-  "Collector east"                          => "expected collector, meter, down or cut, but found 'Collector'"
+  "Collector east"                          => "expected collector, meter, down, cut or read, but found 'Collector'"
   "collector"                               => "expected collector NAME"
   "collector east west"                     => "expected collector NAME"
   "collector north"                         => "'north' is already declared"
@@ -84,6 +84,16 @@ test problem_with {
   "cut north south 0 1 2"                   => "expected cut A B FROM TO"
   "cut north late 0 1"                      => "'late' isn't declared on an earlier line"
   "cut north south 1 1"                     => "FROM must be less than TO"
+  "read pump 0"                             => "accepted"
+  "read pump 1000000000"                    => "accepted"
+  "read"                                    => "expected read METER TICK"
+  "read pump"                               => "expected read METER TICK"
+  "read pump 1 2"                           => "expected read METER TICK"
+  "read north 1"                            => "'north' isn't a meter"
+  "read well 1"                             => "'well' isn't declared on an earlier line"
+  "read pump -1"                            => "TICK must be 0 to 1000000000"
+  "read pump 1000000001"                    => "TICK must be 0 to 1000000000"
+  "read pump noon"                          => "TICK must be a whole number in its range, but is 'noon'"
 }
 
 test "only a link that the site has can be cut" {
@@ -91,6 +101,11 @@ test "only a link that the site has can be cut" {
   expect problem_with("cut {a} {b} 0 1")
     == "'{a}' and '{b}' aren't two different collectors, or a meter and one that hears it"
   expect parse("collector c\nmeter a c\nmeter b c\ncut a b 0 1", usual) fails :on_line(4, _)
+}
+
+test "a booking goes to the meter that it names, even one that's called read" {
+  text = "collector c\nmeter a c\nread a 9\nmeter read c\nmeter b c\nread read 7\nread a 3"
+  expect parse(text, usual).stations.map(station => station.bookings) == [[9, 3], [7], []]
 }
 
 test "a site needs a meter" {
