@@ -56,3 +56,16 @@ awk 'BEGIN {
 }' >> site
 check --site site --ticks 200
 grep -Eq '^all .* 0$' report
+
+# Thousands of bookings among those incidents, some of them after the run.
+awk 'BEGIN { for (i = 0; i < 15000; i++) print "read m" i % 3000, i * 41 % 211 }' >> site
+check --site site --ticks 200
+grep -Eq '^all .* 0$' report
+
+# A meter that's booked on every tick, last first, runs as one whose interval is 1. With the largest
+# buffer, each copy's expiry looks past all the bookings that are left.
+printf 'collector hub\nmeter pump hub buffer=1000000000 interval=1\n' > steady
+sed 's/interval=1/interval=1000000000/' steady > booked
+awk 'BEGIN { for (tick = 199999; tick >= 0; tick--) print "read pump", tick }' >> booked
+"$PROGRAM" --site steady --ticks 200000 --stragglers 0 > report
+"$PROGRAM" --site booked --ticks 200000 --stragglers 0 | cmp - report
