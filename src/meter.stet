@@ -5,7 +5,7 @@
 // while.
 import ./counter { Counter, Position }
 import ./messages { Reading, Report, Request, Tick, Value }
-import ./timetable { Timetable }
+import ./timetable { Timetable, delay_never_hastens }
 
 pub type Count = Int where 1 <= it <= 1_000_000_000
 
@@ -94,6 +94,13 @@ pub fn Meter.take_reading(edit self, value: Value, now: Tick) -> Report {
   claim @taken == old @taken + [value] and @acknowledged == old @acknowledged
   claim @follows(old self, now) and @stands_by(result, now)
   claim @due == @timetable.following(now) and @is_fresh_copy(result, old @next)
+
+  // However late this reading is, no copy that's under way outlives its place in the buffer.
+  prove every room in 0..@design.capacity {
+    @due is some(due) and @timetable.ahead(due, room) <= @timetable.ahead(now, room)
+  } by {
+    delay_never_hastens(@timetable, @due else 0, now, room)
+  }
 
   if @buffer.size == @design.capacity {
     @buffer.pop_front()
