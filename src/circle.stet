@@ -60,10 +60,10 @@ pub type Circle {
   claim any collector in @collectors { @meter.acknowledged <= collector.disk.settled }
 
 pub fn Circle.new(design: Design, seats: Count, bookings: [Tick] = []) -> Circle {
-  Circle {
-    meter: Meter(design, bookings),
-    collectors: List.filled_by(seats, seat => Collector(design.counter, seat, seats)),
-  }
+  var collectors = List<Collector>()
+  collectors.reserve(seats)
+  for seat in 0..seats { collectors.push(Collector(design.counter, seat, seats)) }
+  Circle { meter: Meter(design, bookings), collectors }
 }
 
 // What the collectors' disks say of a reading.

@@ -83,6 +83,12 @@ pub spec fn Meter.follows(self, earlier: Meter, now: Int) -> Bool {
 }
 
 pub fn Meter.new(design: Design, bookings: [Tick] = []) -> Meter {
+  claim result.design == design
+    and result.next == 0
+    and result.acknowledged == 0
+    and result.due == 0
+  claim every tick: Tick { result.timetable.is_booked(tick) == bookings.has(tick) }
+
   Meter { design, timetable: Timetable(design.interval, bookings) }
 }
 

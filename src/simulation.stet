@@ -59,6 +59,8 @@ pub type Simulation {
   claim @circles.size == @setup.site.stations.size and @carried.size == @circles.size
 
 pub fn Simulation.new(setup: Setup) -> Simulation {
+  claim result.is_on_time()
+
   stations = setup.site.stations
   Simulation {
     setup,
@@ -75,6 +77,12 @@ pub fn Simulation.new(setup: Setup) -> Simulation {
 
 // The meter isn't told of bookings that the run won't reach, or its copies would expire by them.
 fn new_circle(station: Station, ticks: Tick) -> Circle {
+  claim every tick: Tick {
+    result.meter.timetable.is_booked(tick) == (tick < ticks and station.bookings.has(tick))
+  }
+
+  claim result.now == 0 and result.meter.due == 0
+
   Circle(station.design, station.collectors.size, station.bookings.filter(tick => tick < ticks))
 }
 
@@ -114,7 +122,54 @@ spec fn Setup.respects_cuts(self, meter: Size, circle: Circle, first: Int, tick:
   }
 }
 
+// Whether the meter knows of each booking that's still to come, and will be due by then.
+spec fn Setup.is_awaited(self, meter: Size, circle: Circle, now: Int) -> Bool {
+  meter < @site.stations.size and every tick in @site.stations[meter].bookings {
+    if now <= tick < @ticks {
+      circle.meter.timetable.is_booked(tick) and circle.meter.due is some(due) and due <= tick
+    }
+  }
+}
+
+// Whether every meter's clock is right, and no meter is set to sleep through a booking.
+pub spec fn Simulation.is_on_time(self) -> Bool {
+  every meter, circle in @circles {
+    circle.now == @now and @setup.is_awaited(meter, circle, @now)
+  }
+}
+
+spec fn Setup.has_booking(self, meter: Size, tick: Int) -> Bool {
+  tick < @ticks
+    and @site.stations.get(meter) is some(station)
+    and any booked in station.bookings { booked == tick }
+}
+
+// Whether the meter has taken no reading since `earlier`, and has the same ones ahead of it.
+spec fn keeps_readings(circle: Circle, earlier: Circle) -> Bool {
+  circle.meter.next == earlier.meter.next
+    and circle.meter.due == earlier.meter.due
+    and circle.meter.timetable == earlier.meter.timetable
+}
+
+spec fn only_talked(circles: [Circle], earlier: [Circle]) -> Bool {
+  circles.size == earlier.size and every meter, circle in circles {
+    circle.now == earlier[meter].now and keeps_readings(circle, earlier[meter])
+  }
+}
+
 pub fn Simulation.step(edit self) {
+  proved require @is_on_time()
+  claim @is_on_time()
+
+  // A meter that's up on a booked tick takes exactly one reading, and none ever takes two.
+  claim every meter, circle in @circles {
+    if @setup.has_booking(meter, old @now) and not @down.has(:meter(meter)) {
+      circle.meter.next == old @circles[meter].meter.next + 1
+    } else {
+      circle.meter.next <= old @circles[meter].meter.next + 1
+    }
+  }
+
   // A node is never up during one of its outages.
   claim every meter in 0..@setup.site.stations.size {
     if @setup.has_outage(:meter(meter), old @now) { @down.has(:meter(meter)) }
@@ -134,13 +189,43 @@ pub fn Simulation.step(edit self) {
   if @now == @setup.ticks { @end_faults() }
   if @now < @setup.ticks {
     @schedule.advance_to(@now)
-    for meter in 0..@circles.size { @crash_or_restart(:meter(meter)) }
-    for collector in 0..@setup.site.collectors { @crash_or_restart(:collector(collector)) }
+    for meter in 0..@circles.size {
+      invariant only_talked(@circles, old @circles)
+      invariant every done in 0..meter {
+        if @setup.has_outage(:meter(done), @now) { @down.has(:meter(done)) }
+      }
+
+      @crash_or_restart(:meter(meter))
+    }
+
+    for collector in 0..@setup.site.collectors {
+      invariant only_talked(@circles, old @circles)
+      invariant every meter in 0..@circles.size {
+        if @setup.has_outage(:meter(meter), @now) { @down.has(:meter(meter)) }
+      }
+
+      invariant every done in 0..collector {
+        if @setup.has_outage(:collector(done), @now) { @down.has(:collector(done)) }
+      }
+
+      @crash_or_restart(:collector(collector))
+    }
   }
 
-  for meter in 0..@circles.size { @take_reading(meter) }
-  for arrival in @network.take_arrivals(@now) { @deliver(arrival) }
+  @take_readings()
+  spec measured = @circles
+  for arrival in @network.take_arrivals(@now) {
+    invariant only_talked(@circles, measured)
+
+    @deliver(arrival)
+  }
+
   for meter in 0..@circles.size {
+    invariant every other, circle in @circles {
+      keeps_readings(circle, measured[other])
+        and circle.now == @now + if other < meter { 1 } else { 0 }
+    }
+
     invariant every done in 0..meter {
       @setup.respects_cuts(done, @circles[done], old @carried[done], @now)
         and @carried[done] == @circles[done].sent
@@ -157,6 +242,10 @@ pub fn Simulation.step(edit self) {
 }
 
 fn Simulation.end_faults(edit self) {
+  claim every meter, circle in @circles {
+    circle.now == old @circles[meter].now and circle.meter.next == old @circles[meter].meter.next
+  }
+
   @events.push(:faults_ended)
   @network.mend()
   for node in @down.keys() { @restart(node) }
@@ -169,6 +258,7 @@ fn Simulation.crash_or_restart(edit self, node: Node) {
   proved require @schedule.now == @now
   claim if @setup.has_outage(node, @now) { @down.has(node) }
   claim every other: Node { other == node or @down.has(other) == (old @down).has(other) }
+  claim only_talked(@circles, old @circles)
 
   held = @down.get(node)
   var recovery = held else -1
@@ -198,11 +288,41 @@ fn Simulation.restart(edit self, node: Node) {
 }
 
 fn Simulation.wipe_memory(edit self, collector: Size) {
+  claim only_talked(@circles, old @circles)
+
   seats = @seats.get(collector) else return
   for (meter, seat) in seats { @circles[meter].crash(seat) }
 }
 
+// Whether the meter has taken this tick's reading, if it had to, and is ready for the next tick.
+spec fn Simulation.has_measured(self, meter: Size, earlier: Circle) -> Bool {
+  circle = @circles.get(meter) else return false
+  circle.now == @now
+    and @setup.is_awaited(meter, circle, @now + 1)
+    and circle.meter.next <= earlier.meter.next + 1
+    and if @setup.has_booking(meter, @now) and not @down.has(:meter(meter)) {
+      circle.meter.next == earlier.meter.next + 1
+    }
+}
+
+fn Simulation.take_readings(edit self) {
+  proved require @is_on_time()
+  claim every meter in 0..@circles.size { @has_measured(meter, old @circles[meter]) }
+
+  for meter in 0..@circles.size {
+    invariant every done in 0..meter { @has_measured(done, old @circles[done]) }
+    invariant every left in meter..@circles.size { identical(@circles[left], old @circles[left]) }
+
+    @take_reading(meter)
+  }
+}
+
 fn Simulation.take_reading(edit self, meter: Size) {
+  proved require meter < @circles.size and @circles[meter].now == @now
+  proved require @setup.is_awaited(meter, @circles[meter], @now)
+  claim @has_measured(meter, old @circles[meter])
+  claim every other, circle in @circles { other == meter or identical(circle, old @circles[other]) }
+
   if not @is_up(:meter(meter)) or not @circles[meter].meter.is_due(@now) { return }
   value = u32(@values.below(max_watt_hours + 1))
   @taken_at[meter].push(@now)
@@ -214,6 +334,8 @@ fn Simulation.take_reading(edit self, meter: Size) {
 }
 
 fn Simulation.deliver(edit self, arrival: Arrival) {
+  claim only_talked(@circles, old @circles)
+
   Arrival { meter, id, is_last } = arrival
   packet = @circles[meter].in_flight[id]
   outcome = @outcome_on_arrival(meter, packet)
@@ -231,6 +353,7 @@ fn Simulation.outcome_on_arrival(self, meter: Size, packet: Packet) -> Outcome {
 
 fn Simulation.run_rounds(edit self, meter: Size) {
   claim every other, circle in @circles { other == meter or identical(circle, old @circles[other]) }
+  claim only_talked(@circles, old @circles)
 
   if @has_round(:meter(meter)) { @circles[meter].announce() }
   for seat in 0..@circles[meter].collectors.size {
@@ -259,6 +382,8 @@ fn Simulation.transmit(edit self, meter: Size) {
     other == meter
       or identical(@circles[other], old @circles[other]) and @carried[other] == old @carried[other]
   }
+
+  claim only_talked(@circles, old @circles)
 
   lap = @circles[meter].meter.design.lap_ticks()
   for id in @carried[meter]..@circles[meter].sent {
