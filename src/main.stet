@@ -80,6 +80,7 @@ fn Options.is_done(self, simulation: Simulation) -> Bool {
 fn run(options: Options, take setup: Setup, print: fn([u8]) fails io.Error) {
   var simulation = Simulation(setup)
   while not options.is_done(simulation) {
+    // Each step leaves the next what it needs to keep the bookings.
     invariant simulation.is_on_time()
 
     tick = simulation.now

@@ -190,7 +190,6 @@ pub fn Simulation.step(edit self) {
   if @now < @setup.ticks {
     @schedule.advance_to(@now)
     for meter in 0..@circles.size {
-      invariant only_talked(@circles, old @circles)
       invariant every done in 0..meter {
         if @setup.has_outage(:meter(done), @now) { @down.has(:meter(done)) }
       }
@@ -199,11 +198,6 @@ pub fn Simulation.step(edit self) {
     }
 
     for collector in 0..@setup.site.collectors {
-      invariant only_talked(@circles, old @circles)
-      invariant every meter in 0..@circles.size {
-        if @setup.has_outage(:meter(meter), @now) { @down.has(:meter(meter)) }
-      }
-
       invariant every done in 0..collector {
         if @setup.has_outage(:collector(done), @now) { @down.has(:collector(done)) }
       }
@@ -214,11 +208,7 @@ pub fn Simulation.step(edit self) {
 
   @take_readings()
   spec measured = @circles
-  for arrival in @network.take_arrivals(@now) {
-    invariant only_talked(@circles, measured)
-
-    @deliver(arrival)
-  }
+  for arrival in @network.take_arrivals(@now) { @deliver(arrival) }
 
   for meter in 0..@circles.size {
     invariant every other, circle in @circles {
@@ -310,7 +300,6 @@ fn Simulation.take_readings(edit self) {
   claim every meter in 0..@circles.size { @has_measured(meter, old @circles[meter]) }
 
   for meter in 0..@circles.size {
-    invariant every done in 0..meter { @has_measured(done, old @circles[done]) }
     invariant every left in meter..@circles.size { identical(@circles[left], old @circles[left]) }
 
     @take_reading(meter)

@@ -60,11 +60,6 @@ pub fn Timetable.new(interval: Count, booked: [Tick]) -> Timetable {
   ticks = booked.sorted()
   for done, tick in ticks {
     invariant bookings.size == done and every at, booking in bookings { booking.tick == ticks[at] }
-    invariant every i in 0..bookings.size {
-      every j in i..bookings.size { bookings[i].rank <= bookings[j].rank }
-    }
-
-    invariant every at in 1..bookings.size { is_ranked(bookings[at - 1], bookings[at], interval) }
 
     previous = bookings.last() else Booking { tick, rank: 0 }
     bookings.push(Booking { tick, rank: previous.rank + (tick - previous.tick).ceil_div(interval) })
@@ -88,8 +83,6 @@ pub fn Timetable.look_ahead(self, start: Tick, count: Size) -> Tick {
   to_next = (@bookings[next].tick - start).ceil_div(@interval)
   rank = @bookings[next].rank + count - to_next
   last = @bookings.partition_point(it => it.rank <= rank) - 1
-  prove to_next <= count
-  prove next <= last
   proof meets_the_next_booking(self, start, to_next, @bookings[next].tick, count - to_next)
   proof ranks_count_readings(self, next, last, rank - @bookings[last].rank)
   proof steady_after_booking(self, last, rank - @bookings[last].rank)

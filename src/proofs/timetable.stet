@@ -16,12 +16,7 @@ proof fn meets_the_next_booking(
   decreases count
 
   if count > 1 {
-    prove timetable.following(start) == start + timetable.interval
     meets_the_next_booking(timetable, start + timetable.interval, count - 1, booked, rest)
-  } else if count == 1 {
-    prove timetable.following(start) == booked
-  } else {
-    prove count == 0 and start == booked
   }
 }
 
@@ -37,7 +32,6 @@ proof fn ranks_count_readings(timetable: Timetable, first: Int, last: Int, rest:
     from = timetable.bookings[first]
     to = timetable.bookings[first + 1]
     further = timetable.bookings[last].rank - to.rank + rest
-    prove is_ranked(from, to, timetable.interval)
     meets_the_next_booking(timetable, from.tick, to.rank - from.rank, to.tick, further)
     ranks_count_readings(timetable, first + 1, last, rest)
   }
@@ -51,11 +45,5 @@ proof fn steady_after_booking(timetable: Timetable, at: Int, count: Int) {
   claim timetable.ahead(timetable.bookings[at].tick, count)
     == timetable.bookings[at].tick + count * timetable.interval
 
-  from = timetable.bookings[at]
-  if timetable.bookings.get(at + 1) is some(to) {
-    prove is_ranked(from, to, timetable.interval)
-    prove from.tick + count * timetable.interval < to.tick
-  }
-
-  steady_between_bookings(timetable, from.tick, count)
+  steady_between_bookings(timetable, timetable.bookings[at].tick, count)
 }
