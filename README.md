@@ -41,7 +41,8 @@ In a trace, `a..b` stops just before `b`, and `(expired)` marks a copy that came
 A run is held in memory: a million readings from three meters take about 3 seconds and 100 MB, and
 from 10,000 meters about 40 seconds and 330 MB. Each meter needs about 2 KB besides. Time grows with
 the square of `--overlap`, and every tick is simulated, so a huge `--round` is slow to settle. A site
-costs about what a ring of its size does, even with 3,000 meters and 30,000 incidents.
+costs about what a ring of its size does, even with 3,000 meters and 30,000 incidents. A booked
+reading takes about as long as an ordinary one, and about 40 bytes more.
 
 ## Your own site
 `--site FILE` replaces the ring, so it can't be used with `--meters`, `--collectors` or `--overlap`.
@@ -92,11 +93,12 @@ first such line.
 
 ## What's proved, and what's only tested
 Most proofs are about one meter, the collectors that hear it and their packets, at any sizes and
-settings, so they hold on any site. An outage is a crash to them, and a cut is dropped packets. They
-assume one clock, disks that are never damaged, and packets that are never altered. They also assume
-that a crash comes between a node's steps, never partway through one, and that a meter's crash wipes
-nothing. They cover calls that return: arithmetic and indexes that the compiler can't show to be
-safe are checked at run time, as is that a reading is due and that a delivered packet was sent.
+settings and with any bookings, so they hold on any site. An outage is a crash to them, and a cut is
+dropped packets. They assume one clock, disks that are never damaged, and packets that are never
+altered. They also assume that a crash comes between a node's steps, never partway through one, and
+that a meter's crash wipes nothing. They cover calls that return: arithmetic and indexes that the
+compiler can't show to be safe are checked at run time, as is that a reading is due and that a
+delivered packet was sent.
 
 **Nothing false is recorded,** in any order of deliveries, repeats, drops and crashes
 (src/guarantees.stet and src/circle.stet).
@@ -109,8 +111,9 @@ safe are checked at run time, as is that a reading is due and that a delivered p
 - A reading's verdict is delivered exactly when a disk has it, and lost exactly when it's declared so.
 
 **Each step does its work,** whenever it happens (src/circle.stet and src/progress.stet).
-- A new reading is sent to every collector that hears the meter, and has `--buffer` times
-  `--interval` ticks to arrive. A resent copy has until the buffer could first push it out.
+- A new reading is sent to every collector that hears the meter. That copy, or a resent one, has
+  until the buffer could first push the reading out. For a new reading that's `--buffer` times
+  `--interval` ticks, unless a booking falls in that time (src/timetable.stet).
 - A copy that arrives before it expires is kept, unless a disk has that reading already. That
   collector's next round saves it, unless its memory is wiped first. A crash wipes the memory and
   leaves the disk. Nothing is promised of an expired copy, even if the meter still holds its reading.
@@ -133,10 +136,18 @@ and however they overlap (src/schedule.stet and src/simulation.stet).
 - A packet that's sent over a cut link, either way, is out of flight by the end of that tick. Only a
   packet in flight can be delivered, which is checked at each delivery.
 
+**Bookings are kept,** in whatever order they're listed and however often (src/simulation.stet and
+src/meter.stet).
+- A meter that isn't marked as down on a booked tick before `--ticks` takes exactly one reading on
+  that tick. No meter ever takes two on one tick.
+- After any reading, the next is due an interval later, or at the meter's next booking if that's sooner.
+
 **These are only tested.**
 - Reading a site file and refusing its mistakes, and that a spelled-out ring gives the ring's run.
 - That a node that's marked as down does nothing, that it's back as soon as nothing holds it down,
   that overlapping outages count once, and that a cut drops no other packets.
+- That a meter reads on no other ticks than its bookings and its interval give, or once at its restart
+  for all that it missed, and that a booking from `--ticks` on changes nothing.
 - That the simulation's own order of events settles too, with old packets still arriving. An
   independent audit checks that on random runs and sites, along with each acknowledgment and verdict.
 - The simulation: the network's faults, when nodes crash and for how long, that a crash in a run
