@@ -21,7 +21,7 @@ They hold on the ring and on any site, through any incidents and with any bookin
    options give, for any seed.
 9. A meter that's up on a booked tick before `--ticks` takes exactly one reading on that tick. No
    meter ever takes two on one tick.
-10. Only a `read` line before `--ticks` changes when a meter reads or when its copies expire.
+10. A booking at or after `--ticks` changes nothing in the run, not even when a copy expires.
 
 ## Other rules that a user would notice
 - A copy expires at the earliest tick at which the buffer could push its reading out, and a collector
