@@ -92,13 +92,13 @@ first such line.
   Bookings fill the buffer sooner, so the copies before them expire sooner too (src/timetable.stet).
 
 ## What's proved, and what's only tested
-Most proofs are about one meter, the collectors that hear it and their packets, at any sizes and
-settings and with any bookings, so they hold on any site. An outage is a crash to them, and a cut is
-dropped packets. They assume one clock, disks that are never damaged, and packets that are never
-altered. They also assume that a crash comes between a node's steps, never partway through one, and
-that a meter's crash wipes nothing. They cover calls that return: arithmetic and indexes that the
-compiler can't show to be safe are checked at run time, as is that a reading is due and that a
-delivered packet was sent.
+Most proofs are about one meter, the collectors that hear it and their packets. They hold at any
+sizes and settings, through any outages and cuts, and with any bookings. They assume that:
+- all nodes share one clock, disks are never damaged, and packets are never altered
+- a crash comes between a node's steps, never partway through one, and a meter's crash wipes nothing.
+
+They don't prove that a run finishes. Some arithmetic, indexes and conditions, such as that a reading
+is due when it's taken, are checked as the program runs, and a failed check would stop it.
 
 **Nothing false is recorded,** in any order of deliveries, repeats, drops and crashes
 (src/guarantees.stet and src/circle.stet).
@@ -110,49 +110,52 @@ delivered packet was sent.
 - What a collector has stored or declared lost never changes.
 - A reading's verdict is delivered exactly when a disk has it, and lost exactly when it's declared so.
 
-**Each step does its work,** whenever it happens (src/circle.stet and src/progress.stet).
-- A new reading is sent to every collector that hears the meter. That copy, or a resent one, has
-  until the buffer could first push the reading out. For a new reading that's `--buffer` times
-  `--interval` ticks, unless a booking falls in that time (src/timetable.stet).
-- A copy that arrives before it expires is kept, unless a disk has that reading already. That
-  collector's next round saves it, unless its memory is wiped first. A crash wipes the memory and
-  leaves the disk. Nothing is promised of an expired copy, even if the meter still holds its reading.
-- A round acknowledges all that's settled. As far as it looks, it declares each loss that all the
-  collectors have agreed to, tells every peer its gaps, and asks the meter for those it may hold.
-  Older gaps that are waiting for a peer never stop it asking the meter.
+**Each step does its work** (src/circle.stet and src/progress.stet). That a run takes these steps when
+it should is only tested.
+- A new reading is sent to every collector that hears the meter.
+- A copy, new or resent, doesn't expire until the buffer could first push its reading out. For a new
+  reading, that takes the meter's buffer times its interval, or less if a booking falls in that time.
+- A copy that arrives before it expires is kept, unless a disk has that reading already. Nothing is
+  promised of an expired copy, even if the meter still holds its reading.
+- A collector's next round saves what it kept, unless its memory is wiped first. A crash wipes the
+  memory and leaves the disk.
+- A round acknowledges everything before the collector's first gap. It declares the losses that all
+  the collectors have agreed to, tells every peer its gaps, and asks the meter for those it may hold.
+  Each of those three jobs covers at most 256 readings, so a longer gap takes several rounds.
+- Older gaps that are waiting for a peer never stop a collector from asking the meter.
 - A meter obeys an acknowledgment and resends what it still has. A peer shares what's on its disk.
 
 **Any state can be recovered from,** whatever went wrong before (src/recovery.stet). This is proved
-for one order of events: the nodes take turns, none crashes, no time passes, each new packet arrives
-at once, and no older one arrives.
-- Every reading that was pushed out while no collector had it is then reported as lost. The meter
-  doesn't have to be stopped for good.
-- If the meter is stopped, everything settles. Each reading that was in the buffer or with a
-  collector is delivered, the rest are lost, and every collector has the same verdict.
+only for ideal conditions, and not for the order of events in a run. The nodes take turns, none
+crashes, no time passes, no reading is taken, each new packet arrives at once, and no older one arrives.
+- Every reading that was pushed out while no collector had it is then declared lost.
+- If the meter has taken its last reading, everything settles. Each reading that was in the buffer or
+  with a collector is delivered, the rest are lost, and every collector has the same verdict.
 
-**A site's incidents take effect,** on each tick before `--ticks`, in whatever order they're listed
-and however they overlap (src/schedule.stet and src/simulation.stet).
-- A node is marked as down on every tick of its outages.
-- A packet that's sent over a cut link, either way, is out of flight by the end of that tick. Only a
-  packet in flight can be delivered, which is checked at each delivery.
+**A site's incidents take effect** on each tick before `--ticks`, in whatever order they're listed and
+however they overlap (src/schedule.stet and src/simulation.stet).
+- A node is marked as down on every tick of its outages. That it then does nothing is only tested.
+- A packet that's sent over a cut link, either way, is taken off the network on that same tick. Each
+  delivery checks that its packet is still on the network.
 
 **Bookings are kept,** in whatever order they're listed and however often (src/simulation.stet and
 src/meter.stet).
 - A meter that isn't marked as down on a booked tick before `--ticks` takes exactly one reading on
   that tick. No meter ever takes two on one tick.
-- After any reading, the next is due an interval later, or at the meter's next booking if that's sooner.
+- After any reading, the next is due an interval later, or at the meter's next booking if that's
+  sooner. That a meter takes the readings that aren't booked is only tested.
 
-**These are only tested.**
+**These are only tested too.**
 - Reading a site file and refusing its mistakes, and that a spelled-out ring gives the ring's run.
-- That a node that's marked as down does nothing, that it's back as soon as nothing holds it down,
-  that overlapping outages count once, and that a cut drops no other packets.
-- That a meter reads on no other ticks than its bookings and its interval give, or once at its restart
-  for all that it missed, and that a booking from `--ticks` on changes nothing.
-- That the simulation's own order of events settles too, with old packets still arriving. An
-  independent audit checks that on random runs and sites, along with each acknowledgment and verdict.
-- The simulation: the network's faults, when nodes crash and for how long, that a crash in a run
-  wipes that collector's memory, and that a seed repeats its run.
-- That each option reaches the run, and that stragglers last long enough to meet their number's gap a
-  lap later.
-- The chart, the totals and the CSV, which are compared with the collectors' disks, and `taken_at`
-  and the trace.
+- That the run is the one you asked for: each option reaches it, each meter gets its own settings and
+  collectors, and it goes through every tick up to `--ticks`.
+- That a node is back as soon as nothing holds it down, that overlapping outages count once, and that
+  a cut drops no other packets.
+- That a meter takes no extra readings, that all those it misses while it's down give one at its
+  restart, and that a booking from `--ticks` on changes nothing.
+- That a run settles, and so reports every loss. An independent audit checks that on random runs and
+  sites, along with each acknowledgment and verdict.
+- The network's faults, when nodes crash and for how long, that a crash in a run wipes that
+  collector's memory, and that a seed repeats its run.
+- That stragglers last long enough to meet their number's gap a lap later.
+- All that's printed: the chart, the totals, the CSV with its `taken_at`, and the trace.
