@@ -85,11 +85,10 @@ pub spec fn Collector.is_missing(self, position: Position) -> Bool {
   not @disk.fates.has(position) and position < min(@memory.next, @disk.settled + window)
 }
 
-// Whether it lacks this reading, the meter may still hold it, and it will look that far in a round.
-// That's counted from the floor, so an older gap that's waiting for a peer doesn't hold it up.
+// Whether it knows that this reading was taken, has no fate for it, and doesn't know it to have
+// left the buffer.
 pub spec fn Collector.wants_resent(self, position: Position) -> Bool {
-  not @disk.fates.has(position)
-    and @disk.floor <= position < min(@memory.next, max(@disk.settled, @disk.floor) + window)
+  not @disk.fates.has(position) and @disk.floor <= position < @memory.next
 }
 
 pub spec fn Collector.is_summed_up_by(self, summary: Summary) -> Bool {

@@ -132,3 +132,57 @@ test "a collector with no peers decides alone, and saves what it heard before it
   _ = collector.run_round()
   expect collector.disk.fates == Map.of_pairs([(0, Fate.lost), (1, :stored(value: 7, heard_by: 0))])
 }
+
+type Length = Int where 1 <= it <= 300
+
+// What can happen between two rounds, each time to a run of readings.
+type Happening =
+  | heard(Length)
+  | missed(Length)
+  | pushed_out(Length)
+  | resent(from: u16, count: Length)
+  | shared(from: u16, count: Length)
+  | crashed
+
+test "each round asks for exactly what the meter may still give, in as few ranges as it can" (
+  happenings: [Happening; 12],
+  has_peer: Bool,
+) {
+  counter = Counter { size: 32 }
+  var collector = Collector(counter, 0, if has_peer { 2 } else { 1 })
+  var is_had = List<Bool>(), oldest = 0
+  for happening in happenings {
+    match happening {
+      :heard(count) => for _ in 0..count {
+        collector.hear(counter.stamp(is_had.size), 7)
+        is_had.push(true)
+      }
+      :missed(count) => is_had.grow_by(count, false)
+      :pushed_out(count) => oldest = min(oldest + count, is_had.size)
+      :resent(from, count) | :shared(from, count) => {
+        first = Int(from) % (is_had.size + 1)
+        for position in first..min(first + count, is_had.size) {
+          is_had[position] = true
+          if happening is :resent(_, _) {
+            collector.hear(counter.stamp(position), 7)
+          } else {
+            _ = collector.hear_peer(1, :share(position, :stored(value: 7, heard_by: 1)))
+          }
+        }
+      }
+      :crashed => collector.crash()
+    }
+
+    var wanted = List<Request>(), start = oldest
+    for run in is_had[oldest..].chunks_by(had => had) {
+      if not run[0] {
+        wanted.push(:resend(counter.stamp(start), counter.stamp(start + run.size)))
+      }
+
+      start += run.size
+    }
+
+    collector.hear_meter(:holding(counter.stamp(oldest), counter.stamp(is_had.size)), 0)
+    expect collector.run_round().requests[1..] == wanted
+  }
+}
