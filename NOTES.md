@@ -7,9 +7,9 @@ None.
 They hold on the ring and on any site, through any incidents and with any bookings.
 1. A meter is never told to forget a reading that is neither on a collector's disk nor declared lost.
 2. A reading that a full buffer pushes out while no collector has it is never counted as delivered,
-   and is reported as lost once the collectors can talk. No reading is lost unless a full buffer
-   pushed it out, and a copy that arrives before it expires is kept unless its collector crashes
-   before saving.
+   and is reported as lost once a collector has heard from the meter that it's gone and the
+   collectors can talk. No reading is lost unless a full buffer pushed it out, and a copy that
+   arrives before it expires is kept unless its collector crashes before saving.
 3. No reading is both lost and delivered. Neither verdict is ever taken back, even by a crash.
 4. A delivered reading is the one that the meter took under that number on that lap. A message from
    before the counter wrapped never fills a gap after it.
@@ -22,6 +22,8 @@ They hold on the ring and on any site, through any incidents and with any bookin
 9. A meter that's up on a booked tick before `--ticks` takes exactly one reading on that tick. No
    meter ever takes two on one tick.
 10. A booking at or after `--ticks` changes nothing in the run, not even when a copy expires.
+11. In every round, a collector asks the meter for every reading that it knows was taken, has no
+    verdict for, and doesn't know to have left the buffer, whatever its peers are doing.
 
 ## Other rules that a user would notice
 - A copy expires at the earliest tick at which the buffer could push its reading out, and a collector
@@ -54,7 +56,9 @@ They hold on the ring and on any site, through any incidents and with any bookin
 - When the faults stop, every node that's down restarts at once. Packets under way keep their
   delays, and the run doesn't wait for them once all is settled.
 - In a round, a collector asks its peers about at most 256 of a meter's positions, from its first
-  gap on. It asks the meter about at most 256 too, and skips those known to have left the buffer.
+  gap on, and declares losses only that far.
+- A crash wipes what a collector knows of how many readings were taken. So after a restart it asks for
+  none, even for a gap on its disk, until it hears from the meter or gets a peer's summary.
 - A wrong option or site file exits with 2 and prints nothing on standard output. Lost readings are a
   result and not an error, so they exit with 0. Output that can't be written exits with 1, and memory
   that can't be had with 102.

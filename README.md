@@ -120,9 +120,11 @@ it should is only tested.
 - A collector's next round saves what it kept, unless its memory is wiped first. A crash wipes the
   memory and leaves the disk.
 - A round acknowledges everything before the collector's first gap. It declares the losses that all
-  the collectors have agreed to, tells every peer its gaps, and asks the meter for those it may hold.
-  Each of those three jobs covers at most 256 readings, so a longer gap takes several rounds.
-- Older gaps that are waiting for a peer never stop a collector from asking the meter.
+  the collectors have agreed to, and tells every peer its gaps. Each of those two jobs covers at most
+  256 readings from the first gap on, so a longer gap takes several rounds.
+- A round asks the meter for every reading that the collector knows was taken, has no verdict for, and
+  doesn't know to have left the buffer, however many there are and whatever its peers are doing. What
+  it knows was taken is in its memory, so after a crash it has to be told again.
 - A meter obeys an acknowledgment and resends what it still has. A peer shares what's on its disk.
 
 **Any state can be recovered from,** whatever went wrong before (src/recovery.stet). This is proved

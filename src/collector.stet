@@ -9,8 +9,9 @@ import ./counter { Counter, Position }
 import ./ledger { Ledger }
 import ./messages { Gossip, Reading, Report, Request, Seat, Span, Summary, Tick, Value, is_in_gap }
 
-// How many positions a round looks at for gaps. The rest wait their turn, which keeps rounds cheap
-// and messages small after a long outage.
+// How many positions a round asks its peers about, or declares lost. The rest wait their turn,
+// which keeps rounds cheap and messages small after a long outage. What's asked of the meter can't
+// wait, since its buffer moves on.
 const window = 256
 
 // All that a crash wipes.
@@ -229,6 +230,13 @@ fn Collector.save(edit self) {
     (old @disk.fates).has(position) or @heard(position)
   }
 
+  claim every position, fate in @disk.fates {
+    (old @disk.fates).get(position) == fate
+      or fate is :stored(value, heard_by)
+        and heard_by == @seat
+        and (old @memory.inbox).get(position) == value
+  }
+
   for position, value in @memory.inbox { @disk.record(position, :stored(value, heard_by: @seat)) }
 
   @memory.inbox.clear()
@@ -263,11 +271,16 @@ fn Collector.peers_gave_up(self, position: Position) -> Bool {
 }
 
 fn Collector.summary(self) -> Summary {
-  Summary { floor: @disk.floor, next: @memory.next, gaps: @gaps_from(@disk.settled) }
+  span = Span { first: @disk.settled, before: min(@memory.next, @disk.settled + window) }
+  Summary { floor: @disk.floor, next: @memory.next, gaps: @disk.gaps(span) }
 }
 
 // Acknowledges all that's settled, and asks again for the gaps that the meter may still hold.
 fn Collector.requests(self) -> List<Request> {
+  claim result.first() is some(:acknowledge(_)) and every request in result {
+    if request is :acknowledge(before) { @counter.position_of(before) == @disk.settled }
+  }
+
   claim every position: Position {
     if @wants_resent(position) {
       any request in result { request.asks_for(@counter, position) }
@@ -275,13 +288,9 @@ fn Collector.requests(self) -> List<Request> {
   }
 
   var requests: List<Request> = [:acknowledge(before: @counter.stamp(@disk.settled))]
-  for gap in @gaps_from(max(@disk.settled, @disk.floor)) {
+  for gap in @disk.open_gaps(@memory.next) {
     requests.push(:resend(first: @counter.stamp(gap.first), before: @counter.stamp(gap.before)))
   }
 
   requests
-}
-
-fn Collector.gaps_from(self, first: Position) -> List<Span> {
-  @disk.gaps(Span { first, before: min(@memory.next, first + window) })
 }

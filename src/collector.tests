@@ -24,11 +24,11 @@ test "it learns of a missing last reading from the meter's announcement" {
     == [:acknowledge(before: at(0, 0)), :resend(first: at(0, 0), before: at(0, 1))]
 }
 
-test "a round asks about the oldest 256 positions" {
+test "a round asks the meter for a whole gap, and its peers about the oldest 256 positions" {
   var collector = collector_at(0)
   collector.hear_meter(:holding(oldest: at(0, 0), next: at(100, 0)), 0)
   round = collector.run_round()
-  expect round.requests[1..] == [:resend(first: at(0, 0), before: at(64, 0))]
+  expect round.requests[1..] == [:resend(first: at(0, 0), before: at(100, 0))]
   expect round.summary.gaps == [Span { first: 0, before: 256 }]
 }
 
@@ -37,7 +37,7 @@ test "old gaps that are waiting for a peer don't stop it asking for what the met
   collector.hear_meter(:holding(oldest: at(100, 0), next: at(200, 0)), 0)
   round = collector.run_round()
   expect round.requests
-    == [:acknowledge(before: at(0, 0)), :resend(first: at(100, 0), before: at(164, 0))]
+    == [:acknowledge(before: at(0, 0)), :resend(first: at(100, 0), before: at(200, 0))]
   expect round.summary.gaps == [Span { first: 0, before: 256 }]
 }
 

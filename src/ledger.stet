@@ -6,9 +6,16 @@ pub type Ledger {
   pub readonly fates: Map<Position, Fate> = Map(),
   pub readonly settled: Position = 0,  // The first position with no fate.
   pub readonly floor: Position = 0,    // The meter is known to hold nothing before this.
+  // Where each open gap begins or ends, so that a round needn't look through a whole buffer.
+  edges: Set<Position> = Set(),
 }
   claim every position in 0..@settled { @fates.has(position) }
   claim not @fates.has(@settled)
+  claim every position: Position {
+    if position > max(@settled, @floor) {
+      @edges.has(position) == (@fates.has(position) != @fates.has(position - 1))
+    }
+  }
 
 pub fn Ledger.new() -> Ledger { Ledger {} }
 
@@ -23,6 +30,11 @@ pub fn Ledger.record(edit self, position: Position, fate: Fate) {
 
   if @fates.has(position) { return }
   @fates[position] = fate
+  if position > @settled {
+    toggle(edit @edges, position)
+    toggle(edit @edges, position + 1)
+  }
+
   while @fates.has(@settled) {
     decreases @fates.keys().count(known => known >= @settled)
 
@@ -30,7 +42,15 @@ pub fn Ledger.record(edit self, position: Position, fate: Fate) {
   }
 }
 
-pub fn Ledger.raise_floor(edit self, floor: Position) { @floor = max(@floor, floor) }
+fn toggle(edit edges: Set<Position>, edge: Position) {
+  if edges.has(edge) { _ = edges.swap_remove(edge) } else { edges.add(edge) }
+}
+
+pub fn Ledger.raise_floor(edit self, floor: Position) {
+  @floor = max(@floor, floor)
+  first_open = max(@settled, @floor)
+  @edges.retain(edge => edge > first_open)
+}
 
 pub spec fn Ledger.lacks(self, span: Span) -> Bool {
   every position in span.first..span.before { not @fates.has(position) }
@@ -51,4 +71,33 @@ pub fn Ledger.gaps(self, span: Span) -> List<Span> {
   }
 
   gaps
+}
+
+// Returns the gaps from the floor up to `before`, in order. These are open, since the meter may
+// still fill them. The time that it takes goes by how many there are, and not by their lengths.
+pub fn Ledger.open_gaps(self, before: Position) -> List<Span> {
+  claim every position in @floor..before { @fates.has(position) or is_in_gap(result, position) }
+
+  var gaps = List<Span>(), first = max(@settled, @floor)
+  if first >= before { return gaps }
+  ends = @edges.keys().filter(edge => first < edge < before).sorted() + [before]
+  for at, end in ends {
+    invariant first == if at == 0 { max(@settled, @floor) } else { ends[at - 1] }
+    invariant every position in @floor..first { @fates.has(position) or is_in_gap(gaps, position) }
+
+    proof alike_between_edges(self, first, end)
+    if not @fates.has(first) { gaps.push(Span { first, before: end }) }
+    first = end
+  }
+
+  gaps
+}
+
+proof fn alike_between_edges(ledger: Ledger, first: Position, end: Position) {
+  require first >= max(ledger.settled, ledger.floor)
+  require every position in first + 1..end { not ledger.edges.has(position) }
+  claim every position in first..end { ledger.fates.has(position) == ledger.fates.has(first) }
+  decreases end
+
+  if end > first + 1 { alike_between_edges(ledger, first, end - 1) }
 }

@@ -69,3 +69,20 @@ sed 's/interval=1/interval=1000000000/' steady > booked
 awk 'BEGIN { for (tick = 199999; tick >= 0; tick--) print "read pump", tick }' >> booked
 "$PROGRAM" --site steady --ticks 200000 --stragglers 0 > report
 "$PROGRAM" --site booked --ticks 200000 --stragglers 0 | cmp - report
+
+# Rounds stay cheap with a large buffer, while an old gap waits for a peer. Each run takes seconds,
+# and would take many minutes if a round looked at every position in the buffer.
+cat > waiting <<SITE
+collector a
+collector b
+meter m a b interval=1 buffer=100000
+down b 0 500000
+cut m a 0 100010
+SITE
+timeout 60 "$PROGRAM" --site waiting --calm --ticks 500000 > report
+test "$(from_totals report)" = "500000 499985 15 0"
+
+# The same, if one reading gets through, and the long gap before it is asked for in vain.
+echo 'cut m a 100011 500000' >> waiting
+timeout 60 "$PROGRAM" --site waiting --calm --ticks 500000 > report
+test "$(from_totals report)" = "500000 100001 399999 0"
