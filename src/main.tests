@@ -259,6 +259,8 @@ fn run_site(site: [u8], options: Str) -> CommandResult {
   run_command("--site site.txt {options}")
 }
 
+fn warned(messages: [Text]) -> Text { messages.map(it => "gaps: warning: {it}\n").join("") }
+
 type Few = Int where 1 <= it <= 4
 
 test "a file that spells out a ring gives exactly the ring's run" (
@@ -409,7 +411,9 @@ test "outages that overlap or touch are one crash, and all end at --ticks" with 
 
     """
   with_tool(() => {
-    expect run_site(site, "--calm --ticks 80") == CommandResult { stdout: output }
+    stderr =
+      warned(["down pump 70 1000000000 outlasts --ticks 80", "down hub 80 90 outlasts --ticks 80"])
+    expect run_site(site, "--calm --ticks 80") == CommandResult { stdout: output, stderr }
   })
 }
 
@@ -472,7 +476,9 @@ test "a cut between collectors leaves what neither heard pending" with scenarios
 
     """
   with_tool(() => {
-    expect run_site(site, "--calm --ticks 100 --snapshot") == CommandResult { stdout: output }
+    stderr = warned(["cut south north 0 1000 outlasts --ticks 100"])
+    expect run_site(site, "--calm --ticks 100 --snapshot")
+      == CommandResult { stdout: output, stderr }
   })
 }
 
@@ -560,7 +566,8 @@ test "bookings can be in any order, and none gives a second reading on a tick" w
 
     """
   with_tool(() => {
-    expect run_site(site, "--calm --ticks 50 --csv") == CommandResult { stdout: output }
+    stderr = warned(["read pump 1000000000 gave no reading", "read flat-2b 50 gave no reading"])
+    expect run_site(site, "--calm --ticks 50 --csv") == CommandResult { stdout: output, stderr }
   })
 }
 
@@ -587,7 +594,8 @@ test "bookings in an outage give one reading at the restart, if that's in the ru
 
     """
   with_tool(() => {
-    expect run_site(site, "--calm --ticks 60 --csv") == CommandResult { stdout: output }
+    stderr = warned(["read shop 50 gave no reading"])
+    expect run_site(site, "--calm --ticks 60 --csv") == CommandResult { stdout: output, stderr }
   })
 }
 
@@ -668,4 +676,54 @@ test "an outage that fits in the buffer loses nothing, even with long rounds" wi
     each((2000, 1600, "--ticks 6000 --round 400"), (320, 300, "--ticks 600 --round 300"))
   site = "collector a\nmeter m a interval=1 buffer={buffer}\ndown a 0 {outage}"
   with_tool(() => { expect undelivered_ticks(site, options) == [] })
+}
+
+test "an incident that outlasts the run is warned of, even if it never began" with scenarios {
+  (line, options, shown, warning) = each(
+    (
+      "down a 590 5000",
+      "",
+      "all      120        120     0",
+      "down a 590 5000 outlasts --ticks 600",
+    ),
+    (
+      "down a 50 5000",
+      "--ticks 60",
+      "Settled after 70 ticks",
+      "down a 50 5000 outlasts --ticks 60",
+    ),
+    ("cut a m 30 31", "--ticks 30 --csv", "8266,a,25\n", "cut a m 30 31 outlasts --ticks 30"),
+    (
+      " cut\tm  a +07 031 # x",
+      "--ticks 030 --trace",
+      "Settled",
+      "cut m a 7 31 outlasts --ticks 30",
+    ),
+  )
+  with_tool(() => {
+    result = run_site("collector a\nmeter m a\n{line}\n", "--calm {options}")
+    expect result.exit_code == 0 and result.stdout.contains(shown)
+    expect result.stderr == "gaps: warning: {warning}\n"
+  })
+}
+
+test "a booking that gave no reading is warned of, whatever stopped it" with scenarios {
+  (lines, options, shown, tick) = each(
+    ("down flat 20 600\nread flat 23", "", "all        4          4     0", 23),
+    ("read flat 23\nread flat 30", "--interval 10 --ticks 30 --csv --snapshot", "800,hub,23\n", 30),
+    ("read flat 0", "--crash 100 --downtime 1000000000", "no readings", 0),
+  )
+  with_tool(() => {
+    result = run_site("collector hub\nmeter flat hub\n{lines}\n", "--calm {options}")
+    expect result.exit_code == 0 and result.stdout.contains(shown)
+    expect result.stderr == "gaps: warning: read flat {tick} gave no reading\n"
+  })
+}
+
+test "a warning has the whole of a long name" with scenarios {
+  name = "m".repeat(2000)
+  with_tool(() => {
+    expect run_site("collector a\nmeter {name} a\nread {name} 0", "--ticks 0").stderr
+      == warned(["read {name} 0 gave no reading"])
+  })
 }
