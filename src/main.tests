@@ -650,12 +650,16 @@ test "a wrong booking is refused as other mistakes are" with scenarios {
   })
 }
 
+fn taken_at(row: Str) -> Int {
+  row.cut_last(',').1?.to_int() else panic("a row ends with its tick")
+}
+
 // Runs a site calmly, and returns when each reading that wasn't delivered was taken.
 fn undelivered_ticks(site: Str, options: Str) -> List<Int> {
   result = run_site(site, "--calm --csv {options}")
   expect result.exit_code == 0 and result.stderr == ""
   rows = result.stdout.lines()[1..].filter(row => not row.contains(",delivered,"))
-  rows.map(row => row.cut_last(',').1?.to_int() else panic("a row ends with its tick"))
+  rows.map(row => taken_at(row))
 }
 
 test "a gap that's waiting for a peer costs no later reading" with scenarios {
@@ -725,5 +729,54 @@ test "a warning has the whole of a long name" with scenarios {
   with_tool(() => {
     expect run_site("collector a\nmeter {name} a\nread {name} 0", "--ticks 0").stderr
       == warned(["read {name} 0 gave no reading"])
+  })
+}
+
+// Lines are often repeated, and often end or fall just before, on or just after `--ticks`.
+type Early = Int where 0 <= it <= 12
+type Line = incident(Subject, from: Early, length: Few) | booking(meter: MeterName, tick: Early)
+type MeterName = shop | flat
+
+table Subject | words: Str {
+  collector   | "down a"
+  meter       | "down flat"
+  peers       | "cut b a"
+  uplink      | "cut shop a"
+  downlink    | "cut b flat"
+}
+
+test "just the lines that a run cuts short or leaves out are warned of, in order" (
+  lines: List<Line>,
+  ticks: Early,
+  seed: u64,
+) with scenarios {
+  var site = "collector a\ncollector b\nmeter shop a b\nmeter flat b\n", messages = List<Text>()
+  for line in lines {
+    match line {
+      :incident(subject, from, length) => {
+        written = "{subject.words} {from} {from + length}"
+        site.add("{written}\n")
+        if from + length > ticks { messages.push("{written} outlasts --ticks {ticks}") }
+      }
+      :booking(meter, tick) => site.add("read {meter.name} {tick}\n")
+    }
+  }
+
+  options = "--ticks {ticks} --crash 15 --downtime 6 --seed {seed}"
+  with_tool(() => {
+    rows = run_site(site, "{options} --csv").stdout.lines()
+    for meter in MeterName.all {
+      for tick in 0..=12 {
+        if rows.any(row => row.starts_with(meter.name) and taken_at(row) >= tick) { continue }
+        for _ in 0..lines.count(line => line == :booking(meter, tick)) {
+          messages.push("read {meter.name} {tick} gave no reading")
+        }
+      }
+    }
+
+    for output in ["", "--csv", "--trace", "--snapshot"] {
+      result = run_site(site, "{options} {output}")
+      expect result.exit_code == 0 and result.stderr == warned(messages)
+    }
   })
 }
