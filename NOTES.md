@@ -24,6 +24,8 @@ They hold on the ring and on any site, through any incidents and with any bookin
 10. A booking at or after `--ticks` changes nothing in the run, not even when a copy expires.
 11. In every round, a collector asks the meter for every reading that it knows was taken, has no
     verdict for, and doesn't know to have left the buffer, whatever its peers are doing.
+12. Every incident that's cut short and every booking that gave no reading is warned of, and nothing
+    else is.
 
 ## Other rules that a user would notice
 - A copy expires at the earliest tick at which the buffer could push its reading out, and a collector
@@ -59,6 +61,8 @@ They hold on the ring and on any site, through any incidents and with any bookin
   gap on, and declares losses only that far.
 - A crash wipes what a collector knows of how many readings were taken. So after a restart it asks for
   none, even for a gap on its disk, until it hears from the meter or gets a peer's summary.
+- A booking whose reading was taken and then lost gives no warning, since the report shows the loss.
+- A run stops when its output can't be written, and then gives no warnings.
 - A wrong option or site file exits with 2 and prints nothing on standard output. Lost readings are a
   result and not an error, so they exit with 0. Output that can't be written exits with 1, and memory
   that can't be had with 102.

@@ -71,7 +71,15 @@ Spaces or tabs part words, `#` starts a comment, and blank lines are skipped.
 FROM, TO and TICK are from 0 to 1000000000, and FROM is less than TO. Incidents and bookings can be in
 any order. Incidents end at `--ticks`, and bookings from then on are ignored. Random faults still
 happen, unless you pass `--calm`. That makes `--loss`, `--repeat`, `--stragglers` and `--crash`
-default to 0, and `--delay` to 1.
+default to 0, and `--delay` to 1. An added line may shift the random faults, so compare runs with
+`--calm` or over many seeds.
+
+After the run, standard error has a warning for each `down` or `cut` line whose TO is above `--ticks`,
+in the file's order. Then it has one for each `read` line whose meter took no reading at or after TICK,
+by meter and then by tick. Warnings change neither standard output nor the exit code.
+
+    gaps: warning: down north 590 5000 outlasts --ticks 600
+    gaps: warning: read flat-2b 23 gave no reading
 
 A file that can't be read, has no meter or has a wrong line exits with 2, and the message names the
 first such line.
@@ -160,4 +168,4 @@ src/meter.stet).
 - The network's faults, when nodes crash and for how long, that a crash in a run wipes that
   collector's memory, and that a seed repeats its run.
 - That stragglers last long enough to meet their number's gap a lap later.
-- All that's printed: the chart, the totals, the CSV with its `taken_at`, and the trace.
+- All that's printed: the chart, the totals, the CSV with its `taken_at`, the trace and the warnings.

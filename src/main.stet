@@ -10,6 +10,7 @@ import ./simulation { Setup, Simulation }
 import ./site { Site }
 import ./site_file { Mistake, Ticks }
 import ./timeline
+import ./warnings
 
 const ring_size = 3
 
@@ -77,7 +78,8 @@ fn Options.is_done(self, simulation: Simulation) -> Bool {
   if @snapshot { simulation.now == @ticks } else { simulation.is_over() }
 }
 
-fn run(options: Options, take setup: Setup, print: fn([u8]) fails io.Error) {
+// Returns the run's warnings.
+fn run(options: Options, take setup: Setup, print: fn([u8]) fails io.Error) -> List<Text> {
   var simulation = Simulation(setup)
   while not options.is_done(simulation) {
     // Each step leaves the next what it needs to keep the bookings.
@@ -91,6 +93,7 @@ fn run(options: Options, take setup: Setup, print: fn([u8]) fails io.Error) {
   }
 
   print(if options.csv { report.csv(simulation) } else { report.text(simulation) })
+  warnings.messages(simulation)
 }
 
 fn main() -> u8 {
@@ -104,9 +107,11 @@ fn main() -> u8 {
     return io.report(2, "gaps: {system.unquoted_line(message)}")
   }
 
-  io.with_stdout(print => run(options, setup, print)) catch e {
+  var messages = List<Text>()
+  io.with_stdout(print => { messages = run(options, setup, print) }) catch e {
     return io.report(1, "gaps: the output is incomplete: {e}")
   }
 
+  for message in messages { io.print_error("gaps: warning: {message}") }
   0
 }

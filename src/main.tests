@@ -594,7 +594,7 @@ test "bookings in an outage give one reading at the restart, if that's in the ru
 
     """
   with_tool(() => {
-    stderr = warned(["read shop 50 gave no reading"])
+    stderr = warned(["down shop 45 100 outlasts --ticks 60", "read shop 50 gave no reading"])
     expect run_site(site, "--calm --ticks 60 --csv") == CommandResult { stdout: output, stderr }
   })
 }

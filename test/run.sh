@@ -25,3 +25,9 @@ code=0
 "$PROGRAM" > /dev/full 2> err || code=$?
 test $code = 1
 grep -q 'the output is incomplete' err
+
+# Warnings come after the output, and a run succeeds even if they can't be written.
+printf 'collector a\nmeter m a\ndown a 590 5000\n' > site
+"$PROGRAM" --site site > out 2> /dev/full
+echo 'gaps: warning: down a 590 5000 outlasts --ticks 600' >> out
+"$PROGRAM" --site site 2>&1 | cmp - out

@@ -1,0 +1,39 @@
+// Tells an operator which of a site's lines a run cut short or left out.
+import ./messages { Tick }
+import ./simulation { Simulation }
+import ./site { Incident, Site }
+
+// Returns a finished run's warnings: incidents in the site's order, then each meter's bookings.
+pub fn messages(simulation: Simulation) -> List<Text> {
+  site = simulation.setup.site
+  ticks = simulation.setup.ticks
+  var messages = List<Text>()
+  for incident in site.incidents {
+    if incident.to > ticks {
+      messages.push("{line_of(site, incident)} outlasts --ticks {ticks}")
+    }
+  }
+
+  for meter, station in site.stations {
+    for tick in unanswered(station.bookings, simulation.taken_at[meter]) {
+      messages.push("read {site.name(:meter(meter))} {tick} gave no reading")
+    }
+  }
+
+  messages
+}
+
+fn line_of(site: Site, incident: Incident) -> Text {
+  subject = match incident.target {
+    :node(node) => "down {site.name(node)}"
+    :link(a, b) => "cut {site.name(a)} {site.name(b)}"
+  }
+
+  "{subject} {incident.from} {incident.to}"
+}
+
+// Returns the bookings that have no reading on or after their tick, earliest first.
+fn unanswered(bookings: [Tick], taken_at: [Tick]) -> List<Tick> {
+  last = taken_at.last() else return bookings.sorted()
+  bookings.filter(tick => tick > last).sorted()
+}
