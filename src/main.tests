@@ -780,3 +780,12 @@ test "just the lines that a run cuts short or leaves out are warned of, in order
     }
   })
 }
+
+test "a second --site is refused" with scenarios {
+  with_tool(() => {
+    write_file("incident.txt", "collector a\nmeter m a\ndown a 10 90\n")
+    write_file("site.txt", "collector a\nmeter m a\n")
+    expect run_command("--site incident.txt --site site.txt --calm")
+      == refusal("--site can only be given once")
+  })
+}
