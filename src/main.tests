@@ -789,3 +789,32 @@ test "a second --site is refused" with scenarios {
       == refusal("--site can only be given once")
   })
 }
+
+// Ways to give a site, among other options that may be repeated.
+table Argument | words: Str           | is_site: Bool {
+  site         | "--site site.txt"    | true
+  joined       | "--site=site.txt"    | true
+  another      | "--site another.txt" | true
+  seed         | "--seed 2"           | false
+  calm         | "--calm"             | false
+}
+
+test "a command line runs unless it has more than one site" with scenarios {
+  arguments = [each(Argument.all), each(Argument.all), each(Argument.all)]
+  with_tool(() => {
+    for name in ["site.txt", "another.txt"] { write_file(name, "collector a\nmeter m a\n") }
+    result = run_command("--ticks 0 {arguments.map(argument => argument.words).join(" ")}")
+    if arguments.count(argument => argument.is_site) > 1 {
+      expect result == refusal("--site can only be given once")
+    } else {
+      expect result.exit_code == 0 and result.stderr == ""
+    }
+  })
+}
+
+test "any other option that's repeated takes its last value" {
+  words = unusual.words().list()
+  for option in words.chunks(2) {
+    expect setup_of("{option[0]} 1 {unusual}") == setup_of(unusual)
+  }
+}
