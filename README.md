@@ -46,6 +46,7 @@ reading takes about as long as an ordinary one, and about 40 bytes more.
 
 ## Your own site
 `--site FILE` replaces the ring, so it can't be used with `--meters`, `--collectors` or `--overlap`.
+A second `--site` is refused too, while any other repeated option takes its last value.
 
     collector north
     collector south

@@ -96,8 +96,17 @@ fn run(options: Options, take setup: Setup, print: fn([u8]) fails io.Error) -> L
   warnings.messages(simulation)
 }
 
+// std/cli keeps only a repeated option's last value, and --help would say that a List can be
+// repeated. In a command line that it accepts, no value looks like an option, so this count is
+// exact.
+fn count_sites() -> Size { Env.args().count(arg => arg.cut('=').0 == "--site") }
+
 fn main() -> u8 {
   options = cli.read<Options>("gaps") catch e { return cli.report(e) }
+  if count_sites() > 1 {
+    return cli.report(cli.invalid("gaps", "--site can only be given once"))
+  }
+
   setup = options.setup() catch e {
     message = match e {
       io.Error(error) => error.unquoted()
