@@ -42,7 +42,9 @@ A run is held in memory: a million readings from three meters take about 3 secon
 from 10,000 meters about 40 seconds and 330 MB. Each meter needs about 2 KB besides. Time grows with
 the square of `--overlap`, and every tick is simulated, so a huge `--round` is slow to settle. A site
 costs about what a ring of its size does, even with 3,000 meters and 30,000 incidents. A booked
-reading takes about as long as an ordinary one, and about 40 bytes more.
+reading takes about as long as an ordinary one, and about 40 bytes more. A round costs little
+when little is missing, however large the buffer. A backlog is resent all at once, to each of the
+meter's collectors, and again each round until it arrives: 100,000 readings to two take about 50 MB.
 
 ## Your own site
 `--site FILE` replaces the ring, so it can't be used with `--meters`, `--collectors` or `--overlap`.
@@ -157,13 +159,15 @@ src/meter.stet).
   sooner. That a meter takes the readings that aren't booked is only tested.
 
 **These are only tested too.**
-- Reading a site file and refusing its mistakes, and that a spelled-out ring gives the ring's run.
+- Reading a site file, refusing its mistakes or a second `--site`, and that a spelled-out ring gives
+  the ring's run.
 - That the run is the one you asked for: each option reaches it, each meter gets its own settings and
   collectors, and it goes through every tick up to `--ticks`.
 - That a node is back as soon as nothing holds it down, that overlapping outages count once, and that
   a cut drops no other packets.
 - That a meter takes no extra readings, that all those it misses while it's down give one at its
-  restart, and that a booking from `--ticks` on changes nothing.
+  restart, and that a booking from `--ticks` on changes nothing in the run.
+- That a collector asks the meter only for what it lacks, and that its rounds stay cheap.
 - That a run settles, and so reports every loss. An independent audit checks that on random runs and
   sites, along with each acknowledgment and verdict.
 - The network's faults, when nodes crash and for how long, that a crash in a run wipes that
