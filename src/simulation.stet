@@ -2,6 +2,8 @@
 //
 // For `ticks` ticks, meters take readings and things go wrong. Then the readings and the faults
 // stop, and the nodes go on talking until every reading is settled.
+part proofs/simulation
+
 import random
 import ./circle { Circle, Packet, PacketId }
 import ./counter { Position }
@@ -88,73 +90,6 @@ fn new_circle(station: Station, ticks: Tick) -> Circle {
 
 pub fn Simulation.is_over(self) -> Bool {
   @now >= @setup.ticks and @circles.all(circle => circle.is_settled())
-}
-
-spec fn Setup.has_outage(self, node: Node, tick: Int) -> Bool {
-  tick < @ticks and is_planned(@site.incidents, :node(node), tick)
-}
-
-spec fn Setup.has_cut(self, a: Node, b: Node, tick: Int) -> Bool {
-  tick < @ticks
-    and (is_planned(@site.incidents, :link(a, b), tick)
-      or is_planned(@site.incidents, :link(b, a), tick))
-}
-
-// Whether this packet of that meter's would go over a cut link, if it were sent on that tick.
-spec fn Setup.is_on_cut_link(self, meter: Size, packet: Packet?, tick: Int) -> Bool {
-  station = @site.stations.get(meter) else return false
-  match packet {
-    some(:report(seat, _)) | some(:request(seat, _)) => {
-      station.collectors.get(seat) is some(collector)
-        and @has_cut(:meter(meter), :collector(collector), tick)
-    }
-    some(:gossip(sender, to, _)) => station.collectors.get(sender) is some(a)
-      and station.collectors.get(to) is some(b)
-      and @has_cut(:collector(a), :collector(b), tick)
-    none => false
-  }
-}
-
-// Whether none of a circle's packets, from the id `first` on, is in flight over a cut link.
-spec fn Setup.respects_cuts(self, meter: Size, circle: Circle, first: Int, tick: Int) -> Bool {
-  every id in first..circle.sent {
-    id < 0 or not @is_on_cut_link(meter, circle.in_flight.get(id), tick)
-  }
-}
-
-// Whether the meter knows of each booking that's still to come, and will be due by then.
-spec fn Setup.is_awaited(self, meter: Size, circle: Circle, now: Int) -> Bool {
-  meter < @site.stations.size and every tick in @site.stations[meter].bookings {
-    if now <= tick < @ticks {
-      circle.meter.timetable.is_booked(tick) and circle.meter.due is some(due) and due <= tick
-    }
-  }
-}
-
-// Whether every meter's clock is right, and no meter is set to sleep through a booking.
-pub spec fn Simulation.is_on_time(self) -> Bool {
-  every meter, circle in @circles {
-    circle.now == @now and @setup.is_awaited(meter, circle, @now)
-  }
-}
-
-spec fn Setup.has_booking(self, meter: Size, tick: Int) -> Bool {
-  tick < @ticks
-    and @site.stations.get(meter) is some(station)
-    and any booked in station.bookings { booked == tick }
-}
-
-// Whether the meter has taken no reading since `earlier`, and has the same ones ahead of it.
-spec fn keeps_readings(circle: Circle, earlier: Circle) -> Bool {
-  circle.meter.next == earlier.meter.next
-    and circle.meter.due == earlier.meter.due
-    and circle.meter.timetable == earlier.meter.timetable
-}
-
-spec fn only_talked(circles: [Circle], earlier: [Circle]) -> Bool {
-  circles.size == earlier.size and every meter, circle in circles {
-    circle.now == earlier[meter].now and keeps_readings(circle, earlier[meter])
-  }
 }
 
 pub fn Simulation.step(edit self) {
@@ -282,17 +217,6 @@ fn Simulation.wipe_memory(edit self, collector: Size) {
 
   seats = @seats.get(collector) else return
   for (meter, seat) in seats { @circles[meter].crash(seat) }
-}
-
-// Whether the meter has taken this tick's reading, if it had to, and is ready for the next tick.
-spec fn Simulation.has_measured(self, meter: Size, earlier: Circle) -> Bool {
-  circle = @circles.get(meter) else return false
-  circle.now == @now
-    and @setup.is_awaited(meter, circle, @now + 1)
-    and circle.meter.next <= earlier.meter.next + 1
-    and if @setup.has_booking(meter, @now) and not @down.has(:meter(meter)) {
-      circle.meter.next == earlier.meter.next + 1
-    }
 }
 
 fn Simulation.take_readings(edit self) {
