@@ -183,7 +183,7 @@ fn Simulation.crash_or_restart(edit self, node: Node) {
   proved require @schedule.now == @now
   claim if @setup.has_outage(node, @now) { @down.has(node) }
   claim every other: Node { other == node or @down.has(other) == (old @down).has(other) }
-  claim only_talked(@circles, old @circles)
+  claim keeps_clocks_and_readings(@circles, old @circles)
 
   held = @down.get(node)
   var recovery = held else -1
@@ -213,7 +213,7 @@ fn Simulation.restart(edit self, node: Node) {
 }
 
 fn Simulation.wipe_memory(edit self, collector: Size) {
-  claim only_talked(@circles, old @circles)
+  claim keeps_clocks_and_readings(@circles, old @circles)
 
   seats = @seats.get(collector) else return
   for (meter, seat) in seats { @circles[meter].crash(seat) }
@@ -247,7 +247,7 @@ fn Simulation.take_reading(edit self, meter: Size) {
 }
 
 fn Simulation.deliver(edit self, arrival: Arrival) {
-  claim only_talked(@circles, old @circles)
+  claim keeps_clocks_and_readings(@circles, old @circles)
 
   Arrival { meter, id, is_last } = arrival
   packet = @circles[meter].in_flight[id]
@@ -266,7 +266,7 @@ fn Simulation.outcome_on_arrival(self, meter: Size, packet: Packet) -> Outcome {
 
 fn Simulation.run_rounds(edit self, meter: Size) {
   claim every other, circle in @circles { other == meter or identical(circle, old @circles[other]) }
-  claim only_talked(@circles, old @circles)
+  claim keeps_clocks_and_readings(@circles, old @circles)
 
   if @has_round(:meter(meter)) { @circles[meter].announce() }
   for seat in 0..@circles[meter].collectors.size {
@@ -296,7 +296,7 @@ fn Simulation.transmit(edit self, meter: Size) {
       or identical(@circles[other], old @circles[other]) and @carried[other] == old @carried[other]
   }
 
-  claim only_talked(@circles, old @circles)
+  claim keeps_clocks_and_readings(@circles, old @circles)
 
   lap = @circles[meter].meter.design.lap_ticks()
   for id in @carried[meter]..@circles[meter].sent {
@@ -306,9 +306,9 @@ fn Simulation.transmit(edit self, meter: Size) {
 
     if @is_cut(meter, id) {
       @network.count_cut()
-      @lose(meter, id, :link_cut)
+      @drop_packet(meter, id, :link_cut)
     } else if not @network.carry(meter, id, @now, lap) {
-      @lose(meter, id, :dropped)
+      @drop_packet(meter, id, :dropped)
     }
   }
 
@@ -325,7 +325,7 @@ fn Simulation.is_cut(self, meter: Size, id: PacketId) -> Bool {
   @schedule.cuts(sender, receiver)
 }
 
-fn Simulation.lose(edit self, meter: Size, id: PacketId, outcome: Outcome) {
+fn Simulation.drop_packet(edit self, meter: Size, id: PacketId, outcome: Outcome) {
   @events.push(:packet(meter, packet: @circles[meter].in_flight[id], outcome))
   @circles[meter].discard(id)
 }

@@ -63,7 +63,8 @@ spec fn keeps_readings(circle: Circle, earlier: Circle) -> Bool {
     and circle.meter.timetable == earlier.meter.timetable
 }
 
-spec fn only_talked(circles: [Circle], earlier: [Circle]) -> Bool {
+// Whether that holds of every meter, and no time has passed for any.
+spec fn keeps_clocks_and_readings(circles: [Circle], earlier: [Circle]) -> Bool {
   circles.size == earlier.size and every meter, circle in circles {
     circle.now == earlier[meter].now and keeps_readings(circle, earlier[meter])
   }
