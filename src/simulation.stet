@@ -97,73 +97,20 @@ pub fn Simulation.step(edit self) {
   claim @is_on_time()
 
   // A meter that's up on a booked tick takes exactly one reading, and none ever takes two.
-  claim every meter, circle in @circles {
-    if @setup.has_booking(meter, old @now) and not @down.has(:meter(meter)) {
-      circle.meter.next == old @circles[meter].meter.next + 1
-    } else {
-      circle.meter.next <= old @circles[meter].meter.next + 1
-    }
-  }
+  claim @kept_bookings(old @circles, old @now)
 
   // A node is never up during one of its outages.
-  claim every meter in 0..@setup.site.stations.size {
-    if @setup.has_outage(:meter(meter), old @now) { @down.has(:meter(meter)) }
-  }
-
-  claim every collector in 0..@setup.site.collectors {
-    if @setup.has_outage(:collector(collector), old @now) { @down.has(:collector(collector)) }
-  }
+  claim @kept_outages(old @now)
 
   // Nothing that this tick sent over a cut link is left in flight, and so it can't be delivered.
-  claim every meter, circle in @circles {
-    @setup.respects_cuts(meter, circle, old @carried[meter], old @now)
-      and @carried[meter] == circle.sent
-  }
+  claim @kept_cuts(old @carried, old @now)
 
   @events.clear()
+  if @now < @setup.ticks { @crash_and_restart_nodes() }
   if @now == @setup.ticks { @end_faults() }
-  if @now < @setup.ticks {
-    @schedule.advance_to(@now)
-    for meter in 0..@circles.size {
-      invariant every done in 0..meter {
-        if @setup.has_outage(:meter(done), @now) { @down.has(:meter(done)) }
-      }
-
-      @crash_or_restart(:meter(meter))
-    }
-
-    for collector in 0..@setup.site.collectors {
-      invariant every done in 0..collector {
-        if @setup.has_outage(:collector(done), @now) { @down.has(:collector(done)) }
-      }
-
-      @crash_or_restart(:collector(collector))
-    }
-  }
-
   @take_readings()
-  spec measured = @circles
-  for arrival in @network.take_arrivals(@now) { @deliver(arrival) }
-
-  for meter in 0..@circles.size {
-    invariant every other, circle in @circles {
-      keeps_readings(circle, measured[other])
-        and circle.now == @now + if other < meter { 1 } else { 0 }
-    }
-
-    invariant every done in 0..meter {
-      @setup.respects_cuts(done, @circles[done], old @carried[done], @now)
-        and @carried[done] == @circles[done].sent
-    }
-
-    invariant every left in meter..@circles.size { @carried[left] == old @carried[left] }
-
-    @run_rounds(meter)
-    @transmit(meter)
-    @circles[meter].tick()
-  }
-
-  @now += 1
+  @deliver_arrivals()
+  @talk_and_advance_clocks()
 }
 
 fn Simulation.end_faults(edit self) {
@@ -178,6 +125,28 @@ fn Simulation.end_faults(edit self) {
 }
 
 fn Simulation.is_up(self, node: Node) -> Bool { not @down.has(node) }
+
+fn Simulation.crash_and_restart_nodes(edit self) {
+  claim @kept_outages(@now) and @schedule.now == @now
+  claim keeps_clocks_and_readings(@circles, old @circles)
+
+  @schedule.advance_to(@now)
+  for meter in 0..@circles.size {
+    invariant every done in 0..meter {
+      if @setup.has_outage(:meter(done), @now) { @down.has(:meter(done)) }
+    }
+
+    @crash_or_restart(:meter(meter))
+  }
+
+  for collector in 0..@setup.site.collectors {
+    invariant every done in 0..collector {
+      if @setup.has_outage(:collector(done), @now) { @down.has(:collector(done)) }
+    }
+
+    @crash_or_restart(:collector(collector))
+  }
+}
 
 fn Simulation.crash_or_restart(edit self, node: Node) {
   proved require @schedule.now == @now
@@ -246,6 +215,12 @@ fn Simulation.take_reading(edit self, meter: Size) {
   if circle.meter.oldest > oldest { @events.push(:pushed_out(meter, position: oldest)) }
 }
 
+fn Simulation.deliver_arrivals(edit self) {
+  claim keeps_clocks_and_readings(@circles, old @circles)
+
+  for arrival in @network.take_arrivals(@now) { @deliver(arrival) }
+}
+
 fn Simulation.deliver(edit self, arrival: Arrival) {
   claim keeps_clocks_and_readings(@circles, old @circles)
 
@@ -262,6 +237,36 @@ fn Simulation.outcome_on_arrival(self, meter: Size, packet: Packet) -> Outcome {
   if not @is_up(receiver) { return :receiver_down }
   if packet is :report(_, :reading(reading)) and reading.has_expired(@now) { return :expired }
   :arrived
+}
+
+// Runs the rounds that are due, sends all that was said on this tick, and moves on to the next. One
+// pass does all three, since each further pass slows a run with many idle meters.
+fn Simulation.talk_and_advance_clocks(edit self) {
+  proved require @now >= @setup.ticks or @schedule.now == @now
+  claim @now == old @now + 1 and @kept_cuts(old @carried, old @now)
+  claim every meter, circle in @circles {
+    keeps_readings(circle, old @circles[meter]) and circle.now == old @circles[meter].now + 1
+  }
+
+  for meter in 0..@circles.size {
+    invariant every other, circle in @circles {
+      keeps_readings(circle, old @circles[other])
+        and circle.now == old @circles[other].now + if other < meter { 1 } else { 0 }
+    }
+
+    invariant every done in 0..meter {
+      @setup.respects_cuts(done, @circles[done], old @carried[done], @now)
+        and @carried[done] == @circles[done].sent
+    }
+
+    invariant every left in meter..@circles.size { @carried[left] == old @carried[left] }
+
+    @run_rounds(meter)
+    @transmit(meter)
+    @circles[meter].tick()
+  }
+
+  @now += 1
 }
 
 fn Simulation.run_rounds(edit self, meter: Size) {

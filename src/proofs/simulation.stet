@@ -6,6 +6,16 @@ spec fn Setup.has_outage(self, node: Node, tick: Int) -> Bool {
   tick < @ticks and is_planned(@site.incidents, :node(node), tick)
 }
 
+// Whether every node that has an outage on that tick is down.
+spec fn Simulation.kept_outages(self, tick: Int) -> Bool {
+  (every meter in 0..@setup.site.stations.size {
+    if @setup.has_outage(:meter(meter), tick) { @down.has(:meter(meter)) }
+  })
+    and every collector in 0..@setup.site.collectors {
+      if @setup.has_outage(:collector(collector), tick) { @down.has(:collector(collector)) }
+    }
+}
+
 spec fn Setup.has_cut(self, a: Node, b: Node, tick: Int) -> Bool {
   tick < @ticks
     and (is_planned(@site.incidents, :link(a, b), tick)
@@ -34,6 +44,14 @@ spec fn Setup.respects_cuts(self, meter: Size, circle: Circle, first: Int, tick:
   }
 }
 
+// Whether that holds of every circle, from its id in `first` on, and no packet is waiting to be
+// given to the network.
+spec fn Simulation.kept_cuts(self, first: [Size], tick: Int) -> Bool {
+  first.size == @circles.size and every meter, circle in @circles {
+    @setup.respects_cuts(meter, circle, first[meter], tick) and @carried[meter] == circle.sent
+  }
+}
+
 // Whether the meter knows of each booking that's still to come, and will be due by then.
 spec fn Setup.is_awaited(self, meter: Size, circle: Circle, now: Int) -> Bool {
   meter < @site.stations.size and every tick in @site.stations[meter].bookings {
@@ -54,6 +72,18 @@ spec fn Setup.has_booking(self, meter: Size, tick: Int) -> Bool {
   tick < @ticks
     and @site.stations.get(meter) is some(station)
     and any booked in station.bookings { booked == tick }
+}
+
+// Whether each meter has taken at most one reading since `earlier`, and exactly one if it's up and
+// is booked on that tick.
+spec fn Simulation.kept_bookings(self, earlier: [Circle], tick: Int) -> Bool {
+  earlier.size == @circles.size and every meter, circle in @circles {
+    if @setup.has_booking(meter, tick) and not @down.has(:meter(meter)) {
+      circle.meter.next == earlier[meter].meter.next + 1
+    } else {
+      circle.meter.next <= earlier[meter].meter.next + 1
+    }
+  }
 }
 
 // Whether the meter has taken no reading since `earlier`, and has the same ones ahead of it.
