@@ -41,6 +41,9 @@ pub type Event =
   | packet(meter: Size, packet: Packet, outcome: Outcome)
   | faults_ended
 
+// Why a node is down. A random crash that falls in an outage is the cause for as long as it lasts.
+type Cause = outage | random_crash(ends: Tick)
+
 pub type Simulation {
   pub readonly setup: Setup,
   pub readonly circles: List<Circle>,       // By meter.
@@ -49,8 +52,8 @@ pub type Simulation {
   pub readonly now: Tick = 0,
   pub readonly crashes: Size = 0,
   pub readonly events: List<Event> = [],  // What happened in the last step.
-  // The nodes that are down, and when each one's random crash ends, or -1 if it has had none.
-  down: Map<Node, Int> = Map(),
+  // The nodes that are down. Every node is looked up on every tick, so a second map would be slow.
+  down: Map<Node, Cause> = Map(),
   schedule: Schedule,
   seats: Map<Size, List<(Size, Seat)>>,  // By collector, so that a crash needs no search.
   carried: List<Size>,  // How many of each circle's packets have been given to the network.
@@ -154,20 +157,26 @@ fn Simulation.crash_or_restart(edit self, node: Node) {
   claim every other: Node { other == node or @down.has(other) == (old @down).has(other) }
   claim keeps_clocks_and_readings(@circles, old @circles)
 
-  held = @down.get(node)
-  var recovery = held else -1
-
-  // Luck is tried even in an outage, so that a seed has the same random crashes with or without it.
-  if recovery < @now and @luck.chance(@setup.crash / 100.0) {
-    recovery = @now + 1 + @luck.below(@setup.downtime)
-  }
-
-  if recovery > @now or @schedule.holds_down(node) {
-    if held is none { @crash(node) }
-    if held != recovery { @down[node] = recovery }
-  } else if held is not none {
+  previous = @down.get(node)
+  if @next_cause(node, previous) is some(cause) {
+    if previous is none { @crash(node) }
+    if previous != cause { @down[node] = cause }
+  } else if previous is not none {
     @restart(node)
   }
+}
+
+// Decides what holds the node down on this tick, if anything, given what did on the last.
+fn Simulation.next_cause(edit self, node: Node, previous: Cause?) -> Cause? {
+  // Luck isn't tried during a random crash, or on the tick when it ends. It is tried in an outage,
+  // so that a seed has the same random crashes with or without that.
+  if previous is some(:random_crash(ends)) {
+    if @now < ends { return previous }
+  } else if @luck.chance(@setup.crash / 100.0) {
+    return :random_crash(ends: @now + 1 + @luck.below(@setup.downtime))
+  }
+
+  if @schedule.holds_down(node) { :outage } else { none }
 }
 
 fn Simulation.crash(edit self, node: Node) {
