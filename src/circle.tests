@@ -1,9 +1,8 @@
 import random
 import ./audit { Audit }
 import ./counter { Counter }
+import ./helpers { Few }
 import ./recovery
-
-type Few = Int where 1 <= it <= 3
 
 fn small_circle(wrap: Few, capacity: Few, seats: Few) -> Circle {
   Circle(Design { counter: Counter { size: wrap }, capacity, interval: 1 }, seats)

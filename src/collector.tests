@@ -1,7 +1,6 @@
 import ./counter { Stamp }
+import ./helpers { at }
 import ./messages { Fate }
-
-fn at(lap: Size, number: Size) -> Stamp { Stamp { lap, number } }
 
 // It's one of three that hear a meter whose counter wraps at 4.
 fn collector_at(seat: Seat) -> Collector { Collector(Counter { size: 4 }, seat, 3) }

@@ -2,6 +2,7 @@
 import system { FakeEnv }
 import server/scenarios { CommandResult, run_command, write_file }
 import ./audit { Audit }
+import ./helpers { Few }
 
 fn with_tool(scene: fn()) { scenarios.run(main, autostart: false, scene) }
 
@@ -260,8 +261,6 @@ fn run_site(site: [u8], options: Str) -> CommandResult {
 }
 
 fn warned(messages: [Text]) -> Text { messages.map(it => "gaps: warning: {it}\n").join("") }
-
-type Few = Int where 1 <= it <= 4
 
 test "a file that spells out a ring gives exactly the ring's run" (
   meters: Few,
@@ -733,8 +732,12 @@ test "a warning has the whole of a long name" with scenarios {
 }
 
 // Lines are often repeated, and often end or fall just before, on or just after `--ticks`.
-type Early = Int where 0 <= it <= 12
-type Line = incident(Subject, from: Early, length: Few) | booking(meter: MeterName, tick: Early)
+type TickTo12 = Int where 0 <= it <= 12
+
+type Line =
+  | incident(Subject, from: TickTo12, length: Few)
+  | booking(meter: MeterName, tick: TickTo12)
+
 type MeterName = shop | flat
 
 table Subject | words: Str {
@@ -747,7 +750,7 @@ table Subject | words: Str {
 
 test "just the lines that a run cuts short or leaves out are warned of, in order" (
   lines: List<Line>,
-  ticks: Early,
+  ticks: TickTo12,
   seed: u64,
 ) with scenarios {
   var site = "collector a\ncollector b\nmeter shop a b\nmeter flat b\n", messages = List<Text>()

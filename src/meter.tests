@@ -1,6 +1,4 @@
-import ./counter { Stamp }
-
-fn at(lap: Size, number: Size) -> Stamp { Stamp { lap, number } }
+import ./helpers { at }
 
 // Its counter wraps at 4 and its buffer holds 3. It takes 100 at tick 0, 101 at tick 10, and so on.
 fn meter_after(readings: Int, bookings: [Tick] = []) -> Meter {

@@ -2,6 +2,7 @@ import ./audit { Audit }
 import ./circle { Verdict }
 import ./collector { Collector, Memory }
 import ./counter { Counter }
+import ./helpers { Few }
 import ./messages { Reading }
 import ./meter { Design }
 import ./site { Incident, Target }
@@ -292,7 +293,6 @@ test "a node neither hears nor speaks between its crash and its restart" (seed: 
   }
 }
 
-type Few = Int where 1 <= it <= 4
 type Quarters = Int where 0 <= it <= 4
 
 data Shape { overlap: Few, others: Quarters, wrap: Few, capacity: Few, interval: Few, round: Few }

@@ -1,11 +1,10 @@
+import ./helpers { at }
 import ./messages { Reading, Summary }
 import ./meter { Design }
 
 // The counter wraps at 4, and m1 is heard by c1 and c2, in seats 0 and 1.
 const design = Design { counter: Counter { size: 4 }, capacity: 3, interval: 1 }
 const ring = Site.ring(meters: 2, collectors: 3, overlap: 2, design)
-
-fn at(lap: Size, number: Size) -> Stamp { Stamp { lap, number } }
 
 fn event_line(event: Event) -> Text { describe(ring, event) }
 

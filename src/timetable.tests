@@ -21,13 +21,13 @@ test "the largest buffer looks past the latest booking" {
   expect Timetable(most, [7, most]).look_ahead(0, most) == most + (most - 2) * most
 }
 
-type Early = Int where 0 <= it <= 40
+type TickTo40 = Int where 0 <= it <= 40
 type Short = Int where 1 <= it <= 12
 
 test "looking ahead agrees with going a tick at a time" (
   interval: Short,
-  booked: List<Early>,
-  start: Early,
+  booked: List<TickTo40>,
+  start: TickTo40,
 ) {
   var readings: List<Tick> = [start]
   for tick in start + 1..80 {
