@@ -327,15 +327,18 @@ test "the rules hold and all is settled in any weather" (
 }
 
 // Any site with three meters and three collectors, where incidents often overlap, touch, begin on
-// the first tick or outlast the run.
+// the first tick or outlast the run. Bookings are often side by side, repeated, in an outage or
+// after the run's 50 ticks.
 type Third = Int where 0 <= it <= 2
 type Start = Int where 0 <= it <= 11
+type Booked = Int where 0 <= it <= 55
 
 data Build { first: Third, others: (Third, Third), wrap: Few, capacity: Few, interval: Few }
 data Pick { is_meter: Bool, index: Third }
 data Outage { node: Pick, start: Start, length: Few }
 data Cut { node: Pick, collector: Third, is_reversed: Bool, start: Start, length: Few }
-data Plan { builds: [Build; 3], outages: List<Outage>, cuts: List<Cut> }
+data Booking { meter: Third, tick: Booked }
+data Plan { builds: [Build; 3], outages: List<Outage>, cuts: List<Cut>, bookings: List<Booking> }
 
 fn Pick.node(self) -> Node {
   if @is_meter { :meter(@index) } else { :collector(@index) }
@@ -360,7 +363,8 @@ fn incident(target: Target, start: Start, length: Few) -> Incident {
 fn Plan.setup(self, is_stormy: Bool, seed: u64) -> Setup {
   incidents = @outages.map(it => incident(:node(it.node.node()), it.start, it.length))
     + @cuts.map(cut => incident(cut.link(), cut.start, cut.length))
-  site = Site { stations: @builds.map(build => build.station()), collectors: 3, incidents }
+  var site = Site { stations: @builds.map(build => build.station()), collectors: 3, incidents }
+  for booking in @bookings { site.stations[booking.meter].bookings.push(booking.tick) }
   setup = Setup { ..calm, site, ticks: 50, downtime: 8, seed }
   if is_stormy { Setup { ..setup, faults: storm, crash: 5.0 } } else { setup }
 }
@@ -376,6 +380,10 @@ fn Setup.cuts(self, meter: Size, packet: Packet, now: Int) -> Bool {
 
 test "the rules hold and all is settled on any site" (plan: Plan, is_stormy: Bool, seed: u64) {
   _ = audited(plan.setup(is_stormy, seed))
+}
+
+test "the same goes for a site with no bookings" (plan: Plan, is_stormy: Bool, seed: u64) {
+  _ = audited(Plan { ..plan, bookings: [] }.setup(is_stormy, seed))
 }
 
 test "a node is down in its outages and its random crashes, and at no other time" (
@@ -439,31 +447,12 @@ test "a packet is cut exactly if its link is cut when it's sent, and then it's g
   expect simulation.network.traffic.sent == simulation.circles.sum(circle => circle.sent)
 }
 
-// Bookings are often side by side, repeated, in an outage or after the run's 50 ticks.
-type Booked = Int where 0 <= it <= 55
-
-fn Setup.with_bookings(self, bookings: [(Third, Booked)]) -> Setup {
-  var setup = self
-  for (meter, tick) in bookings { setup.site.stations[meter].bookings.push(tick) }
-  setup
-}
-
-test "the rules hold and all is settled with any bookings" (
-  plan: Plan,
-  bookings: List<(Third, Booked)>,
-  is_stormy: Bool,
-  seed: u64,
-) {
-  _ = audited(plan.setup(is_stormy, seed).with_bookings(bookings))
-}
-
 test "a meter that's up takes one reading if any has fallen due, and otherwise none" (
   plan: Plan,
-  bookings: List<(Third, Booked)>,
   is_stormy: Bool,
   seed: u64,
 ) {
-  setup = plan.setup(is_stormy, seed).with_bookings(bookings)
+  setup = plan.setup(is_stormy, seed)
   var simulation = Simulation(setup), is_owed = [true; 3], taken = List.filled(3, List<Tick>())
   for now in 0..setup.ticks + 10 {
     simulation.step()
@@ -486,10 +475,9 @@ test "a meter that's up takes one reading if any has fallen due, and otherwise n
 
 test "a copy expires just as its reading would be pushed out, or sooner if the meter goes down" (
   plan: Plan,
-  bookings: List<(Third, Booked)>,
   seed: u64,
 ) {
-  setup = Setup { ..plan.setup(is_stormy: false, seed).with_bookings(bookings), faults: storm }
+  setup = Setup { ..plan.setup(is_stormy: false, seed), faults: storm }
   var simulation = Simulation(setup), copies = List<(Size, Reading)>()
   for _ in 0..setup.ticks {
     simulation.step()
@@ -511,8 +499,11 @@ test "a copy expires just as its reading would be pushed out, or sooner if the m
 
 test "bookings that add no reading change nothing, not even an expiry" (seed: u64) {
   setup = Setup { ..calm, ticks: 41, faults: storm, seed }
-  var plain = Simulation(setup)
-  var booked = Simulation(setup.with_bookings([(0, 41), (0, 42), (1, 8), (1, 8), (2, 0), (2, 40)]))
+  var site = setup.site
+  site.stations[0].bookings = [41, 42]
+  site.stations[1].bookings = [8, 8]
+  site.stations[2].bookings = [0, 40]
+  var plain = Simulation(setup), booked = Simulation(Setup { ..setup, site })
   while not plain.is_over() {
     plain.step()
     booked.step()
