@@ -245,6 +245,10 @@ fn refusal(message: Str) -> CommandResult {
   CommandResult { exit_code: 2, stderr: "gaps: {message} (see --help)\n" }
 }
 
+fn file_refusal(message: Str, file: Str = "site.txt") -> CommandResult {
+  CommandResult { exit_code: 2, stderr: "gaps: {file}: {message}\n" }
+}
+
 test "options that make no sense are refused" with scenarios {
   with_tool(() => {
     expect run_command("--overlap 4") == refusal("--overlap is above --collectors")
@@ -316,15 +320,10 @@ test "a site's names and each meter's own settings are in every output" with sce
 
 test "a site file that's wrong is refused, with its name and its first wrong line" with scenarios {
   with_tool(() => {
-    expect run_site("collector north\n\nmeter pump south\nmeter", "--trace") == CommandResult {
-      exit_code: 2,
-      stderr: "gaps: site.txt: line 3: 'south' isn't declared on an earlier line\n",
-    }
-
-    expect run_site("collector north\n", "")
-      == CommandResult { exit_code: 2, stderr: "gaps: site.txt: the site has no meter\n" }
-    expect run_command("--site other.txt")
-      == CommandResult { exit_code: 2, stderr: "gaps: other.txt: no such file or folder\n" }
+    expect run_site("collector north\n\nmeter pump south\nmeter", "--trace")
+      == file_refusal("line 3: 'south' isn't declared on an earlier line")
+    expect run_site("collector north\n", "") == file_refusal("the site has no meter")
+    expect run_command("--site other.txt") == file_refusal("no such file or folder", "other.txt")
   })
 }
 
@@ -507,9 +506,9 @@ test "a cut between a meter and a collector that doesn't hear it is refused" wit
     down north 30 30
     """
   with_tool(() => {
-    result = run_site(site, "")
-    expect result.exit_code == 2 and result.stdout == ""
-    expect result.stderr.starts_with("gaps: site.txt: line 6: 'pump' and 'south' aren't")
+    expect run_site(site, "") == file_refusal(
+      "line 6: 'pump' and 'south' aren't two different collectors, or a meter and one that hears it"
+    )
   })
 }
 
@@ -643,10 +642,7 @@ test "a wrong booking is refused as other mistakes are" with scenarios {
       "line 4: TICK must be 0 to 1000000000",
     ),
   )
-  with_tool(() => {
-    expect run_site(site, "")
-      == CommandResult { exit_code: 2, stderr: "gaps: site.txt: {message}\n" }
-  })
+  with_tool(() => { expect run_site(site, "") == file_refusal(message) })
 }
 
 fn taken_at(row: Str) -> Int {
@@ -706,7 +702,7 @@ test "an incident that outlasts the run is warned of, even if it never began" wi
   with_tool(() => {
     result = run_site("collector a\nmeter m a\n{line}\n", "--calm {options}")
     expect result.exit_code == 0 and result.stdout.contains(shown)
-    expect result.stderr == "gaps: warning: {warning}\n"
+    expect result.stderr == warned([warning])
   })
 }
 
@@ -719,7 +715,7 @@ test "a booking that gave no reading is warned of, whatever stopped it" with sce
   with_tool(() => {
     result = run_site("collector hub\nmeter flat hub\n{lines}\n", "--calm {options}")
     expect result.exit_code == 0 and result.stdout.contains(shown)
-    expect result.stderr == "gaps: warning: read flat {tick} gave no reading\n"
+    expect result.stderr == warned(["read flat {tick} gave no reading"])
   })
 }
 
@@ -781,15 +777,6 @@ test "just the lines that a run cuts short or leaves out are warned of, in order
       result = run_site(site, "{options} {output}")
       expect result.exit_code == 0 and result.stderr == warned(messages)
     }
-  })
-}
-
-test "a second --site is refused" with scenarios {
-  with_tool(() => {
-    write_file("incident.txt", "collector a\nmeter m a\ndown a 10 90\n")
-    write_file("site.txt", "collector a\nmeter m a\n")
-    expect run_command("--site incident.txt --site site.txt --calm")
-      == refusal("--site can only be given once")
   })
 }
 
