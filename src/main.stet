@@ -44,6 +44,12 @@ data Options {
 
 Options is cli.Cli
 
+// The defaults that --calm changes. The comments in Options repeat them for --help.
+data Defaults { loss: Percent, repeat: Percent, delay: Count, stragglers: Percent, crash: Percent }
+
+const usual_defaults = Defaults { loss: 30.0, repeat: 10.0, delay: 4, stragglers: 3.0, crash: 1.0 }
+const calm_defaults = Defaults { loss: 0.0, repeat: 0.0, delay: 1, stragglers: 0.0, crash: 0.0 }
+
 fn Options.load_site(self) -> Site {
   design = Design { counter: Counter { size: @wrap }, capacity: @buffer, interval: @interval }
   if @site is some(file) {
@@ -57,18 +63,19 @@ fn Options.load_site(self) -> Site {
 }
 
 fn Options.setup(self) -> Setup {
+  defaults = if @calm { calm_defaults } else { usual_defaults }
   Setup {
     site: @load_site(),
     round: @round,
     ticks: @ticks,
     faults: Faults {
-      loss: @loss else if @calm { 0.0 } else { 30.0 },
-      repeat: @repeat else if @calm { 0.0 } else { 10.0 },
-      delay: @delay else if @calm { 1 } else { 4 },
-      stragglers: @stragglers else if @calm { 0.0 } else { 3.0 },
+      loss: @loss else defaults.loss,
+      repeat: @repeat else defaults.repeat,
+      delay: @delay else defaults.delay,
+      stragglers: @stragglers else defaults.stragglers,
       straggler_laps: 2,
     },
-    crash: @crash else if @calm { 0.0 } else { 1.0 },
+    crash: @crash else defaults.crash,
     downtime: @downtime,
     seed: @seed,
   }
