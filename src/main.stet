@@ -85,9 +85,10 @@ fn Options.is_done(self, simulation: Simulation) -> Bool {
   if @snapshot { simulation.now == @ticks } else { simulation.is_over() }
 }
 
-// Returns the run's warnings.
-fn run(options: Options, take setup: Setup, print: fn([u8]) fails io.Error) -> List<Text> {
-  var simulation = Simulation(setup)
+// Runs to the end, and prints any trace as it goes, since that can be too long to hold.
+fn run(options: Options, edit simulation: Simulation, print: fn([u8]) fails io.Error) {
+  proved require simulation.is_on_time()
+
   while not options.is_done(simulation) {
     // Each step leaves the next what it needs to keep the bookings.
     invariant simulation.is_on_time()
@@ -98,14 +99,12 @@ fn run(options: Options, take setup: Setup, print: fn([u8]) fails io.Error) -> L
       print(timeline.lines(simulation.setup.site, tick, simulation.events))
     }
   }
-
-  print(if options.csv { report.csv(simulation) } else { report.text(simulation) })
-  warnings.messages(simulation)
 }
 
-// std/cli keeps only a repeated option's last value, and --help would say that a List can be
-// repeated. In a command line that it accepts, no value looks like an option, so this count is
-// exact.
+// Counts the --site options, so that a second one is refused and can't replace the first unnoticed.
+// Options can't tell: std/cli keeps only a repeated option's last value, and --help would say that
+// a List can be repeated. In a command line that it accepts, no value looks like an option, so this
+// count is exact.
 fn count_sites() -> Size { Env.args().count(arg => arg.cut('=').0 == "--site") }
 
 fn main() -> u8 {
@@ -123,11 +122,14 @@ fn main() -> u8 {
     return io.report(2, "gaps: {system.unquoted_line(message)}")
   }
 
-  var messages = List<Text>()
-  io.with_stdout(print => { messages = run(options, setup, print) }) catch e {
+  var simulation = Simulation(setup)
+  io.with_stdout(print => {
+    run(options, edit simulation, print)
+    print(if options.csv { report.csv(simulation) } else { report.text(simulation) })
+  }) catch e {
     return io.report(1, "gaps: the output is incomplete: {e}")
   }
 
-  for message in messages { io.print_error("gaps: warning: {message}") }
+  for warning in warnings.of_run(simulation) { io.print_error("gaps: warning: {warning}") }
   0
 }

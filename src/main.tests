@@ -264,7 +264,7 @@ fn run_site(site: [u8], options: Str) -> CommandResult {
   run_command("--site site.txt {options}")
 }
 
-fn warned(messages: [Text]) -> Text { messages.map(it => "gaps: warning: {it}\n").join("") }
+fn warned(lines: [Text]) -> Text { lines.map(it => "gaps: warning: {it}\n").join("") }
 
 test "a file that spells out a ring gives exactly the ring's run" (
   meters: Few,
@@ -749,13 +749,13 @@ test "just the lines that a run cuts short or leaves out are warned of, in order
   ticks: TickTo12,
   seed: u64,
 ) with scenarios {
-  var site = "collector a\ncollector b\nmeter shop a b\nmeter flat b\n", messages = List<Text>()
+  var site = "collector a\ncollector b\nmeter shop a b\nmeter flat b\n", expected = List<Text>()
   for line in lines {
     match line {
       :incident(subject, from, length) => {
         written = "{subject.words} {from} {from + length}"
         site.add("{written}\n")
-        if from + length > ticks { messages.push("{written} outlasts --ticks {ticks}") }
+        if from + length > ticks { expected.push("{written} outlasts --ticks {ticks}") }
       }
       :booking(meter, tick) => site.add("read {meter.name} {tick}\n")
     }
@@ -768,14 +768,14 @@ test "just the lines that a run cuts short or leaves out are warned of, in order
       for tick in 0..=12 {
         if rows.any(row => row.starts_with(meter.name) and taken_at(row) >= tick) { continue }
         for _ in 0..lines.count(line => line == :booking(meter, tick)) {
-          messages.push("read {meter.name} {tick} gave no reading")
+          expected.push("read {meter.name} {tick} gave no reading")
         }
       }
     }
 
     for output in ["", "--csv", "--trace", "--snapshot"] {
       result = run_site(site, "{options} {output}")
-      expect result.exit_code == 0 and result.stderr == warned(messages)
+      expect result.exit_code == 0 and result.stderr == warned(expected)
     }
   })
 }

@@ -4,23 +4,23 @@ import ./simulation { Simulation }
 import ./site { Incident, Site }
 
 // Returns a finished run's warnings: incidents in the site's order, then each meter's bookings.
-pub fn messages(simulation: Simulation) -> List<Text> {
+pub fn of_run(simulation: Simulation) -> List<Text> {
   site = simulation.setup.site
   ticks = simulation.setup.ticks
-  var messages = List<Text>()
+  var warnings = List<Text>()
   for incident in site.incidents {
     if incident.to > ticks {
-      messages.push("{line_of(site, incident)} outlasts --ticks {ticks}")
+      warnings.push("{line_of(site, incident)} outlasts --ticks {ticks}")
     }
   }
 
   for meter, station in site.stations {
     for tick in unanswered(station.bookings, simulation.taken_at[meter]) {
-      messages.push("read {site.name(:meter(meter))} {tick} gave no reading")
+      warnings.push("read {site.name(:meter(meter))} {tick} gave no reading")
     }
   }
 
-  messages
+  warnings
 }
 
 fn line_of(site: Site, incident: Incident) -> Text {
