@@ -115,3 +115,28 @@ test "any other option that's repeated takes its last value" {
     expect setup_of("{option[0]} 1 {unusual}") == setup_of(unusual)
   }
 }
+
+test "a run goes by the last --ticks and the last --seed" with scenarios {
+  options = "--meters 2 --collectors 3 --overlap 3 --seed 5 --ticks 90 --ticks 0 --seed 9"
+  output = """
+    Readings by lap:number, where . is delivered, X is lost and ? is pending
+
+    m0, heard by c0 c1 c2
+      no readings
+
+    m1, heard by c1 c2 c0
+      no readings
+
+    meter  taken  delivered  lost  pending
+    m0         0          0     0        0
+    m1         0          0     0        0
+    all        0          0     0        0
+
+    Settled after 0 ticks and 0 crashes, with seed 9.
+    Packets: 0 sent, 0 dropped, 0 repeated, 0 held back.
+
+    """
+  with_tool(() => {
+    expect run_command(options) == CommandResult { stdout: output }
+  })
+}

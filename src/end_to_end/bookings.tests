@@ -135,3 +135,19 @@ test "a wrong booking is refused as other mistakes are" with scenarios {
   )
   with_tool(() => { expect run_site(site, "") == file_refusal(message) })
 }
+
+test "a booking makes a copy expire sooner, even if an outage delays it" with scenarios {
+  site = "collector hub\nmeter flat hub buffer=1 interval=10\ndown flat 21 35\nread flat 21\n"
+  output = """
+    meter,lap,number,verdict,watt_hours,stored_by,taken_at
+    flat,0,0,delivered,2716,hub,0
+    flat,0,1,delivered,8174,hub,10
+    flat,0,2,lost,,,20
+    flat,0,3,delivered,800,hub,35
+    flat,0,4,delivered,5177,hub,45
+
+    """
+  with_tool(() => {
+    expect run_site(site, "--calm --ticks 50 --csv") == CommandResult { stdout: output }
+  })
+}

@@ -172,3 +172,43 @@ test "a cut between a meter and a collector that doesn't hear it is refused" wit
     )
   })
 }
+
+test "one disk is enough for a delivery, while the other collector is down" with scenarios {
+  site = "collector north\ncollector south\nmeter pump north south\ndown south 10 30\n"
+  output = """
+    meter,lap,number,verdict,watt_hours,stored_by,taken_at
+    pump,0,0,delivered,2716,north south,0
+    pump,0,1,delivered,8174,north south,5
+    pump,0,2,delivered,8975,north,10
+    pump,0,3,delivered,800,north,15
+    pump,0,4,delivered,5177,north,20
+    pump,0,5,pending,,,25
+
+    """
+  with_tool(() => {
+    stderr = warned(["down south 10 30 outlasts --ticks 26"])
+    expect run_site(site, "--calm --ticks 26 --snapshot --csv")
+      == CommandResult { stdout: output, stderr }
+  })
+}
+
+test "what's pushed out stays pending until a collector hears the meter" with scenarios {
+  site = "collector a\ncollector b\nmeter flat a b\ncut flat a 20 100\ncut flat b 20 100\n"
+  output = """
+    Readings by lap:number, where . is delivered, X is lost and ? is pending
+
+    flat, heard by a b
+      0:0  ....????????????????
+
+    meter  taken  delivered  lost  pending
+    flat      20          4     0       16
+    all       20          4     0       16
+
+    Stopped after 100 ticks and 0 crashes, with seed 1.
+    Packets: 190 sent, 112 dropped, 0 repeated, 0 held back.
+
+    """
+  with_tool(() => {
+    expect run_site(site, "--calm --ticks 100 --snapshot") == CommandResult { stdout: output }
+  })
+}

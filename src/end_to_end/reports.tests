@@ -1,6 +1,7 @@
 // The chart, the totals, the CSV and the trace.
 import server/scenarios { CommandResult, run_command }
 import /src/main { with_tool }
+import ./command { run_site }
 
 // One meter takes 10 readings, and nothing gets through until the faults stop.
 const blackout = "--meters 1 --wrap 4 --buffer 2 --ticks 50 --loss 100 --crash 0"
@@ -115,5 +116,63 @@ test "the trace marks a copy that's refused because it has expired" with scenari
       "    6  m0 > c0  reading 0:1 = 8174",
       "    8  c0 declares m0 0:0 lost",
     ]
+  })
+}
+
+test "a whole trace follows a reading from its cut link to its loss" with scenarios {
+  site = "collector hub\nmeter pump hub buffer=1 interval=2\ncut pump hub 0 1\n"
+  output = """
+        0  pump takes 0:0 = 2716
+        0  pump > hub  reading 0:0 = 2716  (link is cut)
+        0  pump > hub  holding 0:0..0:1  (link is cut)
+        0  hub > pump  acknowledge ..0:0  (link is cut)
+        2  pump takes 0:1 = 8174
+        2  pump pushes out 0:0
+        3  the faults and the readings stop
+        3  pump > hub  reading 0:1 = 8174
+        5  pump > hub  holding 0:1..0:2
+        5  hub > pump  acknowledge ..0:0
+        5  hub > pump  resend 0:0..0:1
+        8  hub declares pump 0:0 lost
+        9  pump > hub  holding 0:1..0:2
+        9  hub > pump  acknowledge ..0:2
+    Readings by lap:number, where . is delivered, X is lost and ? is pending
+
+    pump, heard by hub
+      0:0  X.  lost 0
+
+    meter  taken  delivered  lost  pending
+    pump       2          1     1        0
+    all        2          1     1        0
+
+    Settled after 10 ticks and 0 crashes, with seed 1.
+    Packets: 9 sent, 3 dropped, 0 repeated, 0 held back.
+
+    """
+  with_tool(() => {
+    expect run_site(site, "--calm --ticks 3 --trace") == CommandResult { stdout: output }
+  })
+}
+
+test "a run of losses is named on each row of the chart that it crosses" with scenarios {
+  site = "collector hub\r\nmeter pump hub wrap=70 interval=2\r\ncut hub pump 120 150\r\n"
+  output = """
+    Readings by lap:number, where . is delivered, X is lost and ? is pending
+
+    pump, heard by hub
+       0:0  ............................................................XXXX  lost 60-63
+      0:64  XXXXXX                                                            lost 64-69
+       1:0  XXXX......                                                        lost 0-3
+
+    meter  taken  delivered  lost  pending
+    pump      80         66    14        0
+    all       80         66    14        0
+
+    Settled after 162 ticks and 0 crashes, with seed 1.
+    Packets: 166 sent, 31 dropped, 0 repeated, 0 held back.
+
+    """
+  with_tool(() => {
+    expect run_site(site, "--calm --ticks 160") == CommandResult { stdout: output }
   })
 }

@@ -54,6 +54,8 @@ test "a site file that's wrong is refused, with its name and its first wrong lin
     expect run_site("collector north\n\nmeter pump south\nmeter", "--trace")
       == file_refusal("line 3: 'south' isn't declared on an earlier line")
     expect run_site("collector north\n", "") == file_refusal("the site has no meter")
+    expect run_site("collector hub\n# meter pump hub\n", "")
+      == file_refusal("the site has no meter")
     expect run_command("--site other.txt") == file_refusal("no such file or folder", "other.txt")
   })
 }
