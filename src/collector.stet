@@ -241,6 +241,7 @@ fn Collector.save(edit self) {
 
   @memory.inbox.clear()
   @disk.raise_floor(@memory.oldest)
+  @disk.prune_edges()
 }
 
 // Returns the readings that this collector and all of its peers have given up.
