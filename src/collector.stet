@@ -81,25 +81,26 @@ pub spec fn Collector.has_peers_word(self, position: Position) -> Bool {
   }
 }
 
-// Whether it knows of this reading, has no fate for it, and will look that far in a round.
-pub spec fn Collector.is_missing(self, position: Position) -> Bool {
+// Whether it knows that this reading was taken, has no fate for it, and has it within the `window`
+// that its peers are asked about.
+pub spec fn Collector.wants_shared(self, position: Position) -> Bool {
   not @disk.fates.has(position) and position < min(@memory.next, @disk.settled + window)
 }
 
 // Whether it knows that this reading was taken, has no fate for it, and doesn't know it to have
-// left the buffer.
+// left the buffer. The meter is asked for all of these, even beyond the `window`.
 pub spec fn Collector.wants_resent(self, position: Position) -> Bool {
   not @disk.fates.has(position) and @disk.floor <= position < @memory.next
 }
 
 pub spec fn Collector.is_summed_up_by(self, summary: Summary) -> Bool {
   summary.floor == @disk.floor and every position: Position {
-    if @is_missing(position) { is_in_gap(summary.gaps, position) }
+    if @wants_shared(position) { is_in_gap(summary.gaps, position) }
   }
 }
 
-// Whether it has a fate for each reading that it and its peers had all given up by `earlier`, as
-// far as a round looks.
+// Whether it has a fate for each reading that it and its peers had all given up by `earlier`,
+// within the `window`.
 pub spec fn Collector.has_declared_losses(self, earlier: Collector) -> Bool {
   every position in 0..min(earlier.memory.oldest, earlier.disk.settled + window) {
     if earlier.has_peers_word(position) { @disk.fates.has(position) }

@@ -273,7 +273,7 @@ fn run_round(edit circle: Circle, seat: Seat, position: Position) {
   proved require is_informed(circle) and is_settled_before(circle, position)
   claim circle.continues(old circle) and keeps_words(circle, old circle, position)
   claim circle.has_spoken(seat, old circle.sent)
-  claim has_fate(circle, seat, position) or circle.collectors[seat].is_missing(position)
+  claim has_fate(circle, seat, position) or circle.collectors[seat].wants_shared(position)
   claim if circle.meter.has_outrun(position) { position < circle.collectors[seat].disk.floor }
   claim if (old circle).collectors[seat].memory.inbox.has(position) {
     has_fate(circle, seat, position)
@@ -290,7 +290,7 @@ fn run_round(edit circle: Circle, seat: Seat, position: Position) {
 
 fn deliver_round(edit circle: Circle, seat: Seat, first: PacketId, position: Position) {
   proved require circle.has_spoken(seat, first) and position < circle.meter.next
-  proved require has_fate(circle, seat, position) or circle.collectors[seat].is_missing(position)
+  proved require has_fate(circle, seat, position) or circle.collectors[seat].wants_shared(position)
   claim circle.continues(old circle)
   claim if someone_has_fate(old circle, position) { has_fate(circle, seat, position) }
   claim if position < (old circle).collectors[seat].disk.floor
