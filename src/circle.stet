@@ -7,8 +7,9 @@ part guarantees, progress, proofs/circle
 
 import ./collector { Collector, Memory, Round }
 import ./counter { Position }
-import ./messages { Fate, Gossip, Report, Request, Seat, Tick, Value, is_in_gap }
-import ./meter { Count, Design, Meter }
+import ./messages { Fate, Gossip, Report, Request, Seat, Value, is_in_gap }
+import ./meter { Design, Meter }
+import ./ranges { Count, Tick }
 
 pub type Packet =
   | report(to: Seat, report: Report)

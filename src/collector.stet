@@ -7,7 +7,8 @@
 // that's down or cut off may have the only copy, so the others wait for it, however long it takes.
 import ./counter { Counter, Position }
 import ./ledger { Ledger }
-import ./messages { Gossip, Reading, Report, Request, Seat, Span, Summary, Tick, Value, is_in_gap }
+import ./messages { Gossip, Reading, Report, Request, Seat, Span, Summary, Value, is_in_gap }
+import ./ranges { Tick }
 
 // How many positions a round asks its peers about, or declares lost. The rest wait their turn,
 // which keeps rounds cheap and messages small after a long outage. What's asked of the meter can't

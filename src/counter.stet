@@ -3,6 +3,8 @@
 // A meter counts its laps, and every number that it sends or is sent comes with its lap. The two
 // together give a position, which never repeats, and nodes only ever compare positions.
 
+import ./ranges { CounterSize }
+
 // How many readings the meter took before this one.
 pub type Position = Size
 
@@ -12,8 +14,6 @@ pub data Stamp { lap: Size, number: Size }
 pub Stamp is Shown {
   fn text(self) -> Text { "{@lap}:{@number}" }
 }
-
-pub type CounterSize = Int where 1 <= it <= 4_294_967_296
 
 // A counter that runs from 0 to `size - 1`, and then wraps back to 0.
 pub data Counter { size: CounterSize }

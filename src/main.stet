@@ -2,13 +2,14 @@
 import cli
 import io
 import system
-import ./counter { Counter, CounterSize }
-import ./meter { Count, Design }
-import ./network { Faults, Percent }
+import ./counter { Counter }
+import ./meter { Design }
+import ./network { Faults }
+import ./ranges { Count, CounterSize, Percent, RunLength }
 import ./report
 import ./simulation { Setup, Simulation }
 import ./site { Site }
-import ./site_file { Mistake, Ticks }
+import ./site_file { Mistake }
 import ./timeline
 import ./warnings
 
@@ -24,7 +25,7 @@ data Options {
   buffer: Count = 4,       // how many readings a meter holds
   interval: Count = 5,     // ticks between a meter's readings
   round: Count = 4,        // ticks between a node's rounds of talking
-  ticks: Ticks = 600,      // how long the readings and the faults go on
+  ticks: RunLength = 600,  // how long the readings and the faults go on
   loss: Percent?,          // percent of packets that are dropped (30 by default)
   repeat: Percent?,        // percent of the rest that arrive twice (10 by default)
   delay: Count?,           // the most ticks that a packet normally takes (4 by default)

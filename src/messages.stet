@@ -1,8 +1,7 @@
 // What meters and collectors say to each other. Each message states a fact that stays true, so it
 // does no harm for one to arrive late or twice.
 import ./counter { Counter, Position, Stamp }
-
-pub type Tick = Int where it >= 0
+import ./ranges { Tick }
 
 // What a meter measured, in watt-hours.
 pub type Value = u32

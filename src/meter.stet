@@ -4,10 +4,9 @@
 // sent. So a restart never reuses a number, and a crash only means that the meter is silent for a
 // while.
 import ./counter { Counter, Position }
-import ./messages { Reading, Report, Request, Tick, Value }
+import ./messages { Reading, Report, Request, Value }
+import ./ranges { Count, Tick }
 import ./timetable { Timetable, delay_never_hastens }
-
-pub type Count = Int where 1 <= it <= 1_000_000_000
 
 pub data Design {
   counter: Counter,

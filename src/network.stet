@@ -1,10 +1,7 @@
 // An unreliable network. It only sees packets' ids, and decides when each arrives, if it does.
 import random
 import ./circle { PacketId }
-import ./messages { Tick }
-import ./meter { Count }
-
-pub type Percent = F64 where 0.0 <= it <= 100.0, "has to be from 0 to 100"
+import ./ranges { Count, Percent, Tick }
 
 pub data Faults {
   loss: Percent = 0.0,

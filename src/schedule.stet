@@ -1,5 +1,5 @@
 // Follows a site's incidents through a run. A tick costs only the incidents that begin on it.
-import ./messages { Tick }
+import ./ranges { Tick }
 import ./site { Incident, Node, Target }
 
 pub spec fn is_planned(incidents: [Incident], target: Target, tick: Int) -> Bool {

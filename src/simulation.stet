@@ -7,9 +7,9 @@ part simulation/crashes, simulation/readings, simulation/packets, proofs/simulat
 import random
 import ./circle { Circle, Packet, PacketId }
 import ./counter { Position }
-import ./messages { Seat, Tick, Value }
-import ./meter { Count }
-import ./network { Arrival, Faults, Network, Percent }
+import ./messages { Seat, Value }
+import ./network { Arrival, Faults, Network }
+import ./ranges { Count, Percent, Tick }
 import ./schedule { Schedule, is_planned }
 import ./site { Node, Site, Station }
 

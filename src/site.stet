@@ -1,7 +1,8 @@
 // Which meters and collectors there are, who hears whom, and what is planned to happen.
 import ./circle { Packet }
-import ./messages { Seat, Tick }
-import ./meter { Count, Design }
+import ./messages { Seat }
+import ./meter { Design }
+import ./ranges { Count, Tick }
 
 // Meters and collectors are each numbered from 0.
 pub type Node = meter(Size) | collector(Size)

@@ -1,12 +1,11 @@
 // Reads the file that `--site` names. README.md describes it.
-import ./counter { Counter, CounterSize }
-import ./meter { Count, Design }
+import ./counter { Counter }
+import ./meter { Design }
+import ./ranges { Count, CounterSize, RunLength }
 import ./site { Incident, Node, Site, Station, Target }
 
 const blanks = ascii_set(" \t")
 const name_bytes = ascii_set_where(c => c is 'a'..='z' | 'A'..='Z' | '0'..='9' | '-' | '_')
-
-pub type Ticks = Int where 0 <= it <= 1_000_000_000
 
 pub type Mistake = on_line(number: Size, problem: Text) | no_meter
 
@@ -152,8 +151,8 @@ fn read_wrap(word: Str) -> CounterSize {
   CounterSize.of(read_number("wrap", word)) else fail problem("wrap must be 1 to 4294967296")
 }
 
-fn read_tick(what: Str, word: Str) -> Ticks {
-  Ticks.of(read_number(what, word)) else fail problem("{what} must be 0 to 1000000000")
+fn read_tick(what: Str, word: Str) -> RunLength {
+  RunLength.of(read_number(what, word)) else fail problem("{what} must be 0 to 1000000000")
 }
 
 fn read_number(what: Str, word: Str) -> Int {

@@ -1,7 +1,8 @@
 // Describes a run's events, a line for each.
 import ./circle { Packet }
 import ./counter { Counter, Position, Stamp }
-import ./messages { Gossip, Span, Tick }
+import ./messages { Gossip, Span }
+import ./ranges { Tick }
 import ./simulation { Event, Outcome }
 import ./site { Site }
 

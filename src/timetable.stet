@@ -4,8 +4,7 @@
 // readings ahead. Looking that far takes two searches, however many readings or bookings it passes.
 part proofs/timetable
 
-import ./messages { Tick }
-import ./meter { Count }
+import ./ranges { Count, Tick }
 
 // A meter that's never down reads on every booked tick, so the readings from one booking to the
 // next are known ahead of time. `rank` counts them, from the first booking up to this one.

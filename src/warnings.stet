@@ -1,5 +1,5 @@
 // Tells an operator which of a site's lines a run cut short or left out.
-import ./messages { Tick }
+import ./ranges { Tick }
 import ./simulation { Simulation }
 import ./site { Incident, Site }
 
