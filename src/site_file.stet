@@ -1,7 +1,7 @@
 // Reads the file that `--site` names. README.md describes it.
 import ./counter { Counter }
 import ./meter { Design }
-import ./ranges { Count, CounterSize, RunLength }
+import ./ranges { Tick, max_count, max_counter_size, max_run_length }
 import ./site { Incident, Node, Site, Station, Target }
 
 const blanks = ascii_set(" \t")
@@ -133,9 +133,9 @@ fn read_settings(words: [Str], defaults: Design) -> Design {
     if given.has(setting) { fail problem("the setting '{setting}' is repeated") }
     given.add(setting)
     match setting {
-      "buffer" => design.capacity = read_count(setting, value)
-      "interval" => design.interval = read_count(setting, value)
-      "wrap" => design.counter = Counter { size: read_wrap(value) }
+      "buffer" => design.capacity = read_number(setting, value, 1, max_count)
+      "interval" => design.interval = read_number(setting, value, 1, max_count)
+      "wrap" => design.counter = Counter { size: read_number(setting, value, 1, max_counter_size) }
       else => fail problem("expected buffer, interval or wrap, but found '{word}'")
     }
   }
@@ -143,18 +143,11 @@ fn read_settings(words: [Str], defaults: Design) -> Design {
   design
 }
 
-fn read_count(setting: Str, word: Str) -> Count {
-  Count.of(read_number(setting, word)) else fail problem("{setting} must be 1 to 1000000000")
-}
+fn read_tick(what: Str, word: Str) -> Tick { read_number(what, word, 0, max_run_length) }
 
-fn read_wrap(word: Str) -> CounterSize {
-  CounterSize.of(read_number("wrap", word)) else fail problem("wrap must be 1 to 4294967296")
-}
-
-fn read_tick(what: Str, word: Str) -> RunLength {
-  RunLength.of(read_number(what, word)) else fail problem("{what} must be 0 to 1000000000")
-}
-
-fn read_number(what: Str, word: Str) -> Int {
-  word.to_int() else fail problem("{what} must be a whole number in its range, but is '{word}'")
+fn read_number(what: Str, word: Str, low: Int, high: Int) -> Int {
+  number =
+    word.to_int() else fail problem("{what} must be a whole number in its range, but is '{word}'")
+  if number < low or number > high { fail problem("{what} must be {low} to {high}") }
+  number
 }
