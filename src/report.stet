@@ -19,7 +19,7 @@ pub fn text(simulation: Simulation) -> Text {
   verdicts = simulation.circles.map(circle => all_verdicts(circle))
   var report = "Readings by lap:number, where . is delivered, X is lost and ? is pending\n\n"
   for meter, circle in simulation.circles {
-    collectors = site.stations[meter].collectors.map(collector => site.name(:collector(collector)))
+    collectors = site.meters[meter].heard_by.map(collector => site.name(:collector(collector)))
     report.add("{site.name(:meter(meter))}, heard by {collectors.join(" ")}\n")
     report.add(chart(circle, verdicts[meter]))
     report.add("\n")

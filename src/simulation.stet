@@ -11,7 +11,7 @@ import ./messages { Seat, Value }
 import ./network { Arrival, Faults, Network }
 import ./ranges { Count, Percent, Tick }
 import ./schedule { Schedule, is_planned }
-import ./site { Node, Site, Station }
+import ./site { Node, Site, SiteMeter }
 
 pub data Setup {
   site: Site,
@@ -56,34 +56,34 @@ pub type Simulation {
   luck: random.Rng,
 }
   claim is_permutation(@schedule.incidents, @setup.site.incidents)
-  claim @circles.size == @setup.site.stations.size and @carried.size == @circles.size
+  claim @circles.size == @setup.site.meters.size and @carried.size == @circles.size
 
 pub fn Simulation.new(setup: Setup) -> Simulation {
   claim result.is_on_time()
 
-  stations = setup.site.stations
+  meters = setup.site.meters
   Simulation {
     setup,
-    circles: stations.map(station => new_circle(station, setup.ticks)),
-    taken_at: List.filled(stations.size, List<Tick>()),
+    circles: meters.map(meter => new_circle(meter, setup.ticks)),
+    taken_at: List.filled(meters.size, List<Tick>()),
     network: Network(setup.faults, random.stream(setup.seed, 0)),
     schedule: Schedule(setup.site.incidents),
     seats: setup.site.seats(),
-    carried: List.filled(stations.size, 0),
+    carried: List.filled(meters.size, 0),
     values: random.stream(setup.seed, 1),
     luck: random.stream(setup.seed, 2),
   }
 }
 
 // The meter isn't told of bookings that the run won't reach, or its copies would expire by them.
-fn new_circle(station: Station, ticks: Tick) -> Circle {
+fn new_circle(meter: SiteMeter, ticks: Tick) -> Circle {
   claim every tick: Tick {
-    result.meter.timetable.is_booked(tick) == (tick < ticks and station.bookings.has(tick))
+    result.meter.timetable.is_booked(tick) == (tick < ticks and meter.bookings.has(tick))
   }
 
   claim result.now == 0 and result.meter.due == 0
 
-  Circle(station.design, station.collectors.size, station.bookings.filter(tick => tick < ticks))
+  Circle(meter.design, meter.heard_by.size, meter.bookings.filter(tick => tick < ticks))
 }
 
 pub fn Simulation.is_over(self) -> Bool {

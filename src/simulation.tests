@@ -33,7 +33,7 @@ const storm = Faults { loss: 50.0, repeat: 20.0, delay: 6, stragglers: 10.0, str
 
 // Runs to the end, and checks the rules after every tick.
 fn audited(setup: Setup) -> Simulation {
-  var simulation = Simulation(setup), audits = setup.site.stations.map(_ => Audit())
+  var simulation = Simulation(setup), audits = setup.site.meters.map(_ => Audit())
   while not simulation.is_over() {
     expect simulation.now < setup.ticks + 100
     simulation.step()
@@ -234,14 +234,14 @@ test "a copy that's said to arrive is kept or already stored, and no other is ke
 test "each meter's stragglers are held back for up to its own laps" {
   // A lap takes 4 ticks for one meter, and 12 for the other, even if they read on every tick.
   bookings = List.filled_by(each(0, calm.ticks), tick => Tick(tick))
-  stations = [1, 3].map(size => Station {
+  meters = [1, 3].map(size => SiteMeter {
     design: Design { ..usual, counter: Counter { size } },
-    collectors: [0, 1],
+    heard_by: [0, 1],
     bookings,
   })
 
   faults = Faults { stragglers: 100.0, straggler_laps: 2 }
-  var simulation = Simulation(Setup { ..calm, site: Site { stations, collectors: 2 }, faults })
+  var simulation = Simulation(Setup { ..calm, site: Site { meters, collector_count: 2 }, faults })
   var ages = List.filled(2, Map<Int, Int>())
   for _ in 0..calm.ticks {
     simulation.step()
@@ -344,10 +344,10 @@ fn Pick.node(self) -> Node {
   if @is_meter { :meter(@index) } else { :collector(@index) }
 }
 
-fn Build.station(self) -> Station {
-  Station {
+fn Build.site_meter(self) -> SiteMeter {
+  SiteMeter {
     design: Design { counter: Counter { size: @wrap }, capacity: @capacity, interval: @interval },
-    collectors: Set.of([Size(@first), Size(@others.0), Size(@others.1)]).keys(),
+    heard_by: Set.of([Size(@first), Size(@others.0), Size(@others.1)]).keys(),
   }
 }
 
@@ -363,8 +363,13 @@ fn incident(target: Target, start: Start, length: Few) -> Incident {
 fn Plan.setup(self, is_stormy: Bool, seed: u64) -> Setup {
   incidents = @outages.map(it => incident(:node(it.node.node()), it.start, it.length))
     + @cuts.map(cut => incident(cut.link(), cut.start, cut.length))
-  var site = Site { stations: @builds.map(build => build.station()), collectors: 3, incidents }
-  for booking in @bookings { site.stations[booking.meter].bookings.push(booking.tick) }
+  var site = Site {
+    meters: @builds.map(build => build.site_meter()),
+    collector_count: 3,
+    incidents,
+  }
+
+  for booking in @bookings { site.meters[booking.meter].bookings.push(booking.tick) }
   setup = Setup { ..calm, site, ticks: 50, downtime: 8, seed }
   if is_stormy { Setup { ..setup, faults: storm, crash: 5.0 } } else { setup }
 }
@@ -409,7 +414,7 @@ test "a node is down in its outages and its random crashes, and at no other time
 
     for meter, circle in simulation.circles {
       if down.has(:meter(meter)) { expect not simulation.taken_at[meter].has(now) }
-      for seat, collector in setup.site.stations[meter].collectors {
+      for seat, collector in setup.site.meters[meter].heard_by {
         if down.has(:collector(collector)) { expect circle.collectors[seat].memory == Memory {} }
       }
     }
@@ -456,8 +461,8 @@ test "a meter that's up takes one reading if any has fallen due, and otherwise n
   var simulation = Simulation(setup), is_owed = [true; 3], taken = List.filled(3, List<Tick>())
   for now in 0..setup.ticks + 10 {
     simulation.step()
-    for meter, station in setup.site.stations {
-      if station.bookings.has(now) or taken[meter].last() == now - station.design.interval {
+    for meter, site_meter in setup.site.meters {
+      if site_meter.bookings.has(now) or taken[meter].last() == now - site_meter.design.interval {
         is_owed[meter] = true
       }
 
@@ -487,7 +492,7 @@ test "a copy expires just as its reading would be pushed out, or sooner if the m
   }
 
   for (meter, reading) in copies {
-    design = setup.site.stations[meter].design
+    design = setup.site.meters[meter].design
     position = design.counter.position(reading.stamp)
     pushed_at = simulation.taken_at[meter].get(position + design.capacity) else continue
     expect reading.has_expired(pushed_at)
@@ -500,9 +505,9 @@ test "a copy expires just as its reading would be pushed out, or sooner if the m
 test "bookings that add no reading change nothing, not even an expiry" (seed: u64) {
   setup = Setup { ..calm, ticks: 41, faults: storm, seed }
   var site = setup.site
-  site.stations[0].bookings = [41, 42]
-  site.stations[1].bookings = [8, 8]
-  site.stations[2].bookings = [0, 40]
+  site.meters[0].bookings = [41, 42]
+  site.meters[1].bookings = [8, 8]
+  site.meters[2].bookings = [0, 40]
   var plain = Simulation(setup), booked = Simulation(Setup { ..setup, site })
   while not plain.is_over() {
     plain.step()

@@ -7,10 +7,10 @@ import ./ranges { Count, Tick }
 // Meters and collectors are each numbered from 0.
 pub type Node = meter(Size) | collector(Size)
 
-// One meter.
-pub data Station {
+// A meter as its site describes it. The `Meter` in a run is made from this.
+pub data SiteMeter {
   design: Design,
-  collectors: List<Size>,     // Those that hear it, by seat.
+  heard_by: List<Size>,       // Its collectors, by seat.
   bookings: List<Tick> = [],  // The ticks on which it has to read, in any order.
 }
 
@@ -21,8 +21,8 @@ pub type Target = node(Node) | link(Node, Node)
 pub data Incident { target: Target, from: Tick, to: Tick }
 
 pub data Site {
-  stations: List<Station>,         // By meter.
-  collectors: Size,                // How many there are, including those that hear no meter.
+  meters: List<SiteMeter>,
+  collector_count: Size,           // This includes those that hear no meter.
   names: Map<Node, Text> = Map(),  // A ring has none, and its nodes go by their numbers.
   incidents: List<Incident> = [],  // In any order.
 }
@@ -31,12 +31,13 @@ pub data Site {
 pub fn Site.ring(meters: Count, collectors: Count, overlap: Count, design: Design) -> Site {
   require overlap <= collectors
 
-  stations = List.filled_by(meters, meter => Station {
-    design,
-    collectors: List.filled_by(overlap, seat => Size((meter + seat) % collectors)),
-  })
-
-  Site { stations, collectors }
+  Site {
+    meters: List.filled_by(meters, meter => SiteMeter {
+      design,
+      heard_by: List.filled_by(overlap, seat => Size((meter + seat) % collectors)),
+    }),
+    collector_count: collectors,
+  }
 }
 
 pub fn Site.name(self, node: Node) -> Text {
@@ -47,7 +48,7 @@ pub fn Site.name(self, node: Node) -> Text {
 }
 
 pub fn Site.collector_at(self, meter: Size, seat: Seat) -> Node {
-  :collector(@stations[meter].collectors[seat])
+  :collector(@meters[meter].heard_by[seat])
 }
 
 // Returns who sent one of this meter's packets, and who it's for.
@@ -63,8 +64,8 @@ pub fn Site.route(self, meter: Size, packet: Packet) -> (Node, Node) {
 // out.
 pub fn Site.seats(self) -> Map<Size, List<(Size, Seat)>> {
   var seats = Map<Size, List<(Size, Seat)>>()
-  for meter, station in @stations {
-    for seat, collector in station.collectors {
+  for meter, site_meter in @meters {
+    for seat, collector in site_meter.heard_by {
       seats.get_or_insert(collector, []).push((meter, seat))
     }
   }

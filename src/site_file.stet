@@ -2,7 +2,7 @@
 import ./counter { Counter }
 import ./meter { Design }
 import ./ranges { Tick, max_count, max_counter_size, max_run_length }
-import ./site { Incident, Node, Site, Station, Target }
+import ./site { Incident, Node, Site, SiteMeter, Target }
 
 const blanks = ascii_set(" \t")
 const name_bytes = ascii_set_where(c => c is 'a'..='z' | 'A'..='Z' | '0'..='9' | '-' | '_')
@@ -24,7 +24,7 @@ fn problem(text: Str) -> Problem { Problem { text } }
 // What the lines so far have said.
 type Reader {
   defaults: Design,
-  site: Site = Site { stations: [], collectors: 0 },
+  site: Site = Site { meters: [], collector_count: 0 },
   nodes: Map<Text, Node> = Map(),      // By name.
   hearing: Set<(Size, Size)> = Set(),  // Each meter, with each collector that hears it.
 }
@@ -38,7 +38,7 @@ pub fn parse(text: Str, defaults: Design) -> Site {
     reader.read_line(words) catch e { fail Mistake.on_line(index + 1, e.text) }
   }
 
-  if reader.site.stations.is_empty() { fail Mistake.no_meter }
+  if reader.site.meters.is_empty() { fail Mistake.no_meter }
   reader.site
 }
 
@@ -46,8 +46,8 @@ fn Reader.read_line(edit self, words: [Str]) {
   match words {
     [] => {}
     ["collector", name] => {
-      @declare(name, :collector(@site.collectors))
-      @site.collectors += 1
+      @declare(name, :collector(@site.collector_count))
+      @site.collector_count += 1
     }
     ["collector", ..] => fail problem("expected collector NAME")
     ["meter", name, _, ..] => @read_meter(name, words[2..])
@@ -108,10 +108,10 @@ fn Reader.read_meter(edit self, name: Str, words: [Str]) {
   }
 
   design = read_settings(words[seats..], @defaults)
-  meter = @site.stations.size
+  meter = @site.meters.size
   @declare(name, :meter(meter))
   for collector in collectors { @hearing.add((meter, collector)) }
-  @site.stations.push(Station { design, collectors: collectors.keys() })
+  @site.meters.push(SiteMeter { design, heard_by: collectors.keys() })
 }
 
 fn Reader.add_incident(edit self, target: Target, from: Str, to: Str) {
@@ -122,7 +122,7 @@ fn Reader.add_incident(edit self, target: Target, from: Str, to: Str) {
 
 fn Reader.add_booking(edit self, name: Str, tick: Str) {
   :meter(meter) = @find(name) else fail problem("'{name}' isn't a meter")
-  @site.stations[meter].bookings.push(read_tick("TICK", tick))
+  @site.meters[meter].bookings.push(read_tick("TICK", tick))
 }
 
 fn read_settings(words: [Str], defaults: Design) -> Design {

@@ -13,19 +13,19 @@ test "a site keeps the file's order, and a meter has the options' settings unles
     "collector Spare_1",
   ]
   site = parse(lines.join(each("\n", "\r\n")), usual)
-  expect site.stations == [
-    Station {
+  expect site.meters == [
+    SiteMeter {
       design: Design { counter: Counter { size: 16 }, capacity: 8, interval: 2 },
-      collectors: [1, 0],
+      heard_by: [1, 0],
     },
-    Station { design: usual, collectors: [2, 0] },
-    Station {
+    SiteMeter { design: usual, heard_by: [2, 0] },
+    SiteMeter {
       design: Design { counter: Counter { size: 4294967296 }, capacity: 4, interval: 1000000000 },
-      collectors: [0],
+      heard_by: [0],
     },
   ]
   expect List.filled_by(3, meter => site.name(:meter(meter))) == ["pump", "flat-2b", "meter"]
-  expect List.filled_by(site.collectors, collector => site.name(:collector(collector)))
+  expect List.filled_by(site.collector_count, collector => site.name(:collector(collector)))
     == ["north", "south", "0", "Spare_1"]
 }
 
@@ -105,7 +105,7 @@ test "only a link that the site has can be cut" {
 
 test "a booking goes to the meter that it names, even one that's called read" {
   text = "collector c\nmeter a c\nread a 9\nmeter read c\nmeter b c\nread read 7\nread a 3"
-  expect parse(text, usual).stations.map(station => station.bookings) == [[9, 3], [7], []]
+  expect parse(text, usual).meters.map(meter => meter.bookings) == [[9, 3], [7], []]
 }
 
 test "a site needs a meter" {

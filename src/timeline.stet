@@ -31,7 +31,7 @@ fn describe(site: Site, event: Event) -> Text {
 }
 
 fn stamp(site: Site, meter: Size, position: Position) -> Stamp {
-  site.stations[meter].design.counter.stamp(position)
+  site.meters[meter].design.counter.stamp(position)
 }
 
 table remark(outcome: Outcome) -> Str {
@@ -49,7 +49,7 @@ fn content(site: Site, meter: Size, packet: Packet) -> Text {
     :request(_, :acknowledge(before)) => "acknowledge ..{before}"
     :request(_, :resend(first, before)) => "resend {first}..{before}"
     :gossip(_, _, gossip) => {
-      counter = site.stations[meter].design.counter
+      counter = site.meters[meter].design.counter
       "for {site.name(:meter(meter))}, {gossip_content(counter, gossip)}"
     }
   }

@@ -41,7 +41,7 @@ test gossip_line {
 
 test "each meter's readings are numbered by its own counter" {
   var site = ring
-  site.stations[1].design.counter = Counter { size: 5 }
+  site.meters[1].design.counter = Counter { size: 5 }
   expect describe(site, :pushed_out(meter: 0, position: 6)) == "m0 pushes out 1:2"
   expect describe(site, :pushed_out(meter: 1, position: 6)) == "m1 pushes out 1:1"
   expect content(site, 1, :gossip(0, 1, :share(6, :lost))) == "for m1, share 1:1 lost"

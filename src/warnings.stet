@@ -14,8 +14,8 @@ pub fn of_run(simulation: Simulation) -> List<Text> {
     }
   }
 
-  for meter, station in site.stations {
-    for tick in unanswered(station.bookings, simulation.taken_at[meter]) {
+  for meter, site_meter in site.meters {
+    for tick in unanswered(site_meter.bookings, simulation.taken_at[meter]) {
       warnings.push("read {site.name(:meter(meter))} {tick} gave no reading")
     }
   }

@@ -8,10 +8,10 @@ spec fn Setup.has_outage(self, node: Node, tick: Int) -> Bool {
 
 // Whether every node that has an outage on that tick is down.
 spec fn Simulation.kept_outages(self, tick: Int) -> Bool {
-  (every meter in 0..@setup.site.stations.size {
+  (every meter in 0..@setup.site.meters.size {
     if @setup.has_outage(:meter(meter), tick) { @down.has(:meter(meter)) }
   })
-    and every collector in 0..@setup.site.collectors {
+    and every collector in 0..@setup.site.collector_count {
       if @setup.has_outage(:collector(collector), tick) { @down.has(:collector(collector)) }
     }
 }
@@ -24,14 +24,14 @@ spec fn Setup.has_cut(self, a: Node, b: Node, tick: Int) -> Bool {
 
 // Whether this packet of that meter's would go over a cut link, if it were sent on that tick.
 spec fn Setup.is_on_cut_link(self, meter: Size, packet: Packet?, tick: Int) -> Bool {
-  station = @site.stations.get(meter) else return false
+  site_meter = @site.meters.get(meter) else return false
   match packet {
     some(:report(seat, _)) | some(:request(seat, _)) => {
-      station.collectors.get(seat) is some(collector)
+      site_meter.heard_by.get(seat) is some(collector)
         and @has_cut(:meter(meter), :collector(collector), tick)
     }
-    some(:gossip(sender, to, _)) => station.collectors.get(sender) is some(a)
-      and station.collectors.get(to) is some(b)
+    some(:gossip(sender, to, _)) => site_meter.heard_by.get(sender) is some(a)
+      and site_meter.heard_by.get(to) is some(b)
       and @has_cut(:collector(a), :collector(b), tick)
     none => false
   }
@@ -54,7 +54,7 @@ spec fn Simulation.kept_cuts(self, first: [Size], tick: Int) -> Bool {
 
 // Whether the meter knows of each booking that's still to come, and will be due by then.
 spec fn Setup.is_awaited(self, meter: Size, circle: Circle, now: Int) -> Bool {
-  meter < @site.stations.size and every tick in @site.stations[meter].bookings {
+  meter < @site.meters.size and every tick in @site.meters[meter].bookings {
     if now <= tick < @ticks {
       circle.meter.timetable.is_booked(tick) and circle.meter.due is some(due) and due <= tick
     }
@@ -70,8 +70,8 @@ pub spec fn Simulation.is_on_time(self) -> Bool {
 
 spec fn Setup.has_booking(self, meter: Size, tick: Int) -> Bool {
   tick < @ticks
-    and @site.stations.get(meter) is some(station)
-    and any booked in station.bookings { booked == tick }
+    and @site.meters.get(meter) is some(site_meter)
+    and any booked in site_meter.bookings { booked == tick }
 }
 
 // Whether each meter has taken at most one reading since `earlier`, and exactly one if it's up and

@@ -19,7 +19,7 @@ fn Simulation.crash_and_restart_nodes(edit self) {
     @crash_or_restart(:meter(meter))
   }
 
-  for collector in 0..@setup.site.collectors {
+  for collector in 0..@setup.site.collector_count {
     invariant every done in 0..collector {
       if @setup.has_outage(:collector(done), @now) { @down.has(:collector(done)) }
     }
