@@ -46,6 +46,10 @@ pub fn Schedule.advance_to(edit self, now: Tick) {
   @now = now
 }
 
+// Whether any incident has begun, without which nothing is held down or cut. Most runs have none,
+// so asking this first saves a lookup for every node and packet on every tick.
+pub fn Schedule.has_begun(self) -> Bool { @begun > 0 }
+
 pub fn Schedule.holds_down(self, node: Node) -> Bool { @affects(:node(node)) }
 
 pub fn Schedule.cuts(self, a: Node, b: Node) -> Bool {
@@ -55,5 +59,5 @@ pub fn Schedule.cuts(self, a: Node, b: Node) -> Bool {
 fn Schedule.affects(self, target: Target) -> Bool {
   claim result == is_planned(@incidents, target, @now)
 
-  not @ends.is_empty() and @ends.get(target) is some(end) and @now < end
+  @has_begun() and @ends.get(target) is some(end) and @now < end
 }

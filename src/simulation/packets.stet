@@ -110,8 +110,7 @@ fn Simulation.is_cut(self, meter: Size, id: PacketId) -> Bool {
   proved require meter < @circles.size and (@now >= @setup.ticks or @schedule.now == @now)
   claim result == @setup.is_on_cut_link(meter, @circles[meter].in_flight.get(id), @now)
 
-  // Most runs have no incidents, and needn't look the packet up.
-  if @now >= @setup.ticks or @setup.site.incidents.is_empty() { return false }
+  if @now >= @setup.ticks or not @schedule.has_begun() { return false }
   (sender, receiver) = @setup.site.route(meter, @circles[meter].in_flight[id])
   @schedule.cuts(sender, receiver)
 }
