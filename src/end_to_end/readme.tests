@@ -3,6 +3,53 @@ import server/scenarios { CommandResult, run_command }
 import /src/main { with_tool }
 import ./command { run_site }
 
+const incident = """
+  collector north
+  collector south
+  meter pump north south
+  meter flat north
+  down north 20 50
+  """
+
+test "the README's incident replays as shown" with scenarios {
+  options = "--calm --ticks 60"
+  report = """
+    Readings by lap:number, where . is delivered, X is lost and ? is pending
+
+    pump, heard by north south
+      0:0  ............
+
+    flat, heard by north
+      0:0  ....XXX.....  lost 4-6
+
+    meter  taken  delivered  lost  pending
+    pump      12         12     0        0
+    flat      12          9     3        0
+    all       24         21     3        0
+
+    Settled after 60 ticks and 1 crash, with seed 1.
+    Packets: 142 sent, 0 dropped, 0 repeated, 0 held back.
+
+    """
+  with_tool(() => {
+    expect run_site(incident, options) == CommandResult { stdout: report }
+    rows = run_site(incident, "{options} --csv").stdout.lines()
+    expect rows.filter(row => not row.contains("delivered")) == [
+      "meter,lap,number,verdict,watt_hours,stored_by,taken_at",
+      "flat,0,4,lost,,,20",
+      "flat,0,5,lost,,,25",
+      "flat,0,6,lost,,,30",
+    ]
+  })
+}
+
+test "the README's incident loses nothing with a buffer of 7" with scenarios {
+  site = incident.replace("meter flat north", "meter flat north buffer=7")
+  with_tool(() => {
+    expect run_site(site, "--calm --ticks 60").stdout.contains("all       24         24     0")
+  })
+}
+
 test "the example in the README is what the defaults give" with scenarios {
   report = """
     Readings by lap:number, where . is delivered, X is lost and ? is pending
