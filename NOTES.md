@@ -28,41 +28,24 @@ They hold on the ring and on any site, through any incidents and with any bookin
     else is.
 
 ## Other rules that a user would notice
-- A copy expires at the earliest tick at which the buffer could push its reading out, and a collector
-  refuses it from then on, even if its meter is down and still holds the reading.
-- A meter knows its bookings ahead of time, and not its outages. So a copy's expiry counts every
-  booked reading to come, even those that an outage then merges into one.
-- A reading on one collector's disk is safely stored.
-- Sizes have no limit beyond each option's range, and a site file has none on its size. A run that's
-  too large runs out of memory or goes on for a long time.
-- Without a site, meter m is heard by collectors m, m + 1 and so on, around the ring of collectors.
-- The nth meter or collector that a site declares has its rounds when the ring's nth does.
-- A meter's stragglers, including what its collectors say about it, go by that meter's own laps. For
-  them a lap lasts its wrap times its interval, whatever is booked.
-- A node is down while an outage or a random crash holds it down. It crashes, and is counted, only on
-  going from up to down, so any that overlap or touch are one.
-- Outages don't move a seed's random crashes. One that falls in an outage can outlast it.
-- A cut drops what's sent while it lasts, either way, and packets already under way still arrive.
-  What it drops counts as sent and dropped, and is never repeated or held back.
-- A site file's words and names are case-sensitive, and no name is reserved. Its numbers are written
-  as an option's are. Lines may end in CR LF, and a comment may be in any encoding.
-- `taken_at` is the tick at which the reading was taken, whatever its verdict.
-- `--calm` only changes defaults, so an option that's given wins, wherever it stands.
-- A meter that's down takes no readings and uses no numbers, so its downtime leaves no gap.
-- All the readings that fall due while a meter is down, booked or not, give one on the tick when it
-  restarts, and its interval counts from there. They give none if it's down until `--ticks`.
-- A packet that reaches a node that's down is gone.
-- The two copies of a repeated packet are delayed separately, and "held back" counts each.
 - On any one tick, meters take their readings before packets arrive. So a copy that arrives on the
   tick at which its reading is pushed out is too late.
+- A meter knows its bookings ahead of time, and not its outages. So a copy's expiry counts every
+  booked reading to come, even those that an outage then delays or merges into one.
+- A meter that's down takes no readings and uses no numbers, so it leaves no gap. All that fall due
+  meanwhile, booked or not, give one reading when it restarts, and its interval counts from there.
+  They give none if it's down until `--ticks`.
+- A packet that reaches a node that's down is gone.
+- Outages don't move a seed's random crashes. One that falls in an outage can outlast it.
 - When the faults stop, every node that's down restarts at once. Packets under way keep their
   delays, and the run doesn't wait for them once all is settled.
-- In a round, a collector asks its peers about at most 256 of a meter's positions, from its first
-  gap on, and declares losses only that far.
-- A crash wipes what a collector knows of how many readings were taken. So after a restart it asks for
-  none, even for a gap on its disk, until it hears from the meter or gets a peer's summary.
-- A booking whose reading was taken and then lost gives no warning, since the report shows the loss.
-- A run stops when its output can't be written, and then gives no warnings.
-- A wrong option or site file exits with 2 and prints nothing on standard output. Lost readings are a
-  result and not an error, so they exit with 0. Output that can't be written exits with 1, and memory
-  that can't be had with 102.
+- In the count of packets, one that's cut is sent and dropped, and is never repeated or held back. The
+  two copies of a repeated packet are delayed separately, and "held back" counts each.
+- A meter's stragglers, including what its collectors say about it, go by that meter's own laps. For
+  them a lap lasts its wrap times its interval.
+- The nth meter or collector that a site declares has its rounds when the ring's nth does.
+- A site file's words and names are case-sensitive, and no name is reserved. Its numbers are written
+  as an option's are. Lines may end in CR LF, and a comment may be in any encoding.
+- A wrong option exits with 2, and neither it nor a wrong site file prints anything on standard output.
+  Lost readings are a result and not an error, so they exit with 0. Output that can't be written stops
+  the run, with no warnings, and exits with 1. Memory that can't be had exits with 102.
